@@ -1,0 +1,106 @@
+// Counts the ways to roll each total. Every way is equally likely, so a total's chance is its share
+// of all the ways, and the counting needs only whole numbers.
+import big { Integer, Nat }
+
+// `ways[i]` is the number of ways to roll `lowest + i`. It's zero for a total that can't be rolled.
+pub data Tally { lowest: Integer, ways: List<Nat> } where ways.size > 0
+
+pub spec fn sum_of(ways: [Nat]) -> Int { ways.sum(count => count.value()) }
+
+// The number of ways to roll the total at index `at`, which may be outside the list.
+pub spec fn ways_at(ways: [Nat], at: Int) -> Int {
+  if 0 <= at < ways.size { ways[at].value() } else { 0 }
+}
+
+// The number of ways to pick a roll from each list so that their indexes add up to `at`.
+pub spec fn pairs_making(first: [Nat], second: [Nat], at: Int) -> Int {
+  if second.size == 0 { return 0 }
+  last = second.size - 1
+  pairs_making(first, second[..last], at) + ways_at(first, at - last) * second[last].value()
+}
+
+// A total that involves no dice.
+pub fn Tally.certain(take total: Integer) -> Tally {
+  claim result.lowest == old total and result.ways.size == 1 and sum_of(result.ways) == 1
+
+  Tally { lowest: total, ways: [Nat.from_u64(1)] }
+}
+
+pub fn add_up(ways: [Nat]) -> Nat {
+  claim result.value() == sum_of(ways)
+
+  var sum = Nat.zero()
+  for count in ways { sum = sum.add(count) }
+  sum
+}
+
+// Extends each partial outcome in `source` by a step that adds `shift` to its total and can happen
+// in `factor` ways, and adds the results to `target`.
+pub fn extend_into(edit target: [Nat], source: [Nat], shift: Int, factor: Nat) {
+  require 0 <= shift <= target.size - source.size
+  claim every at in 0..target.size {
+    target[at].value() == (old target)[at].value() + ways_at(source, at - shift) * factor.value()
+  }
+
+  claim sum_of(target) == sum_of(old target) + sum_of(source) * factor.value()
+
+  for index, count in source {
+    invariant every at in 0..target.size {
+      target[at].value()
+        == (old target)[at].value() + ways_at(source[..index], at - shift) * factor.value()
+    }
+
+    invariant sum_of(target) == sum_of(old target) + sum_of(source[..index]) * factor.value()
+
+    target[shift + index] = target[shift + index].add(count.mul(factor))
+  }
+}
+
+// The sum of two independent rolls.
+pub fn Tally.plus(self, other: Tally) -> Tally {
+  claim result.lowest.value() == @lowest.value() + other.lowest.value()
+  claim result.ways.size == @ways.size + other.ways.size - 1
+  claim every at in 0..result.ways.size {
+    result.ways[at].value() == pairs_making(@ways, other.ways, at)
+  }
+
+  // No pair of rolls is lost or counted twice.
+  claim sum_of(result.ways) == sum_of(@ways) * sum_of(other.ways)
+
+  var ways = List.filled(@ways.size + other.ways.size - 1, Nat.zero())
+  for shift, factor in other.ways {
+    invariant every at in 0..ways.size {
+      ways[at].value() == pairs_making(@ways, other.ways[..shift], at)
+    }
+
+    invariant sum_of(ways) == sum_of(@ways) * sum_of(other.ways[..shift])
+
+    extend_into(edit ways, @ways, shift, factor)
+  }
+
+  Tally { lowest: @lowest.add(other.lowest), ways }
+}
+
+// The sum of `count` independent rolls.
+pub fn Tally.repeated(self, count: Int) -> Tally {
+  require count >= 0
+  claim sum_of(result.ways) == big.power(sum_of(@ways), count)
+
+  var sum = Tally.certain(Integer.from_int(0))
+  for done in 0..count {
+    invariant sum_of(sum.ways) == big.power(sum_of(@ways), done)
+
+    sum = sum.plus(self)
+  }
+
+  sum
+}
+
+// The same rolls, with the sign of each total reversed.
+pub fn Tally.negated(self) -> Tally {
+  claim result.lowest.value() == -(@lowest.value() + @ways.size - 1)
+  claim result.ways == @ways.reversed()
+  claim sum_of(result.ways) == sum_of(@ways)
+
+  Tally { lowest: @lowest.add_int(@ways.size - 1).neg(), ways: @ways.reversed() }
+}
