@@ -1,0 +1,80 @@
+// Turns a count of ways into probabilities and an average, and lays them out for printing.
+import big { Integer, Nat }
+import ./fraction { Fraction }
+import ./tally { Tally, add_up, sum_of, ways_at }
+
+pub data Chance { total: Integer, probability: Fraction }
+
+// `chances` has the possible totals, from the lowest to the highest.
+pub data Odds { chances: List<Chance>, average: Fraction }
+
+spec fn ways_to_roll(tally: Tally, total: Int) -> Int {
+  ways_at(tally.ways, total - tally.lowest.value())
+}
+
+// The sum of the totals of all the rolls.
+spec fn sum_of_totals(lowest: Int, ways: [Nat]) -> Int {
+  if ways.size == 0 { return 0 }
+  last = ways.size - 1
+  sum_of_totals(lowest, ways[..last]) + (lowest + last) * ways[last].value()
+}
+
+// The numerator that the probability has when it's written over `denominator`.
+spec fn Chance.numerator_over(self, denominator: Int) -> Int {
+  @probability.numerator.value() * denominator / @probability.denominator.value()
+}
+
+pub fn Odds.of(tally: Tally) -> Odds {
+  spec all = sum_of(tally.ways)
+
+  // Each probability is its total's share of the ways, and isn't zero.
+  claim every chance in result.chances {
+    ways_to_roll(tally, chance.total.value()) > 0
+      and chance.probability.equals(ways_to_roll(tally, chance.total.value()), all)
+  }
+
+  // No total is listed twice, and no possible total is left out.
+  claim every i in 1..result.chances.size {
+    result.chances[i - 1].total.value() < result.chances[i].total.value()
+  }
+
+  claim result.chances.size == tally.ways.count(ways => ways.value() > 0)
+
+  // The probabilities add up to one.
+  claim all > 0 and result.chances.sum(chance => chance.numerator_over(all)) == all
+
+  claim result.average.equals(sum_of_totals(tally.lowest.value(), tally.ways), all)
+
+  all_ways = add_up(tally.ways)
+  var chances = List<Chance>(), sum = Integer.from_int(0)
+  for index, ways in tally.ways {
+    invariant every each in chances { each.total.value() < tally.lowest.value() + index }
+    invariant chances.size == tally.ways[..index].count(each => each.value() > 0)
+    invariant chances.sum(each => each.numerator_over(all)) == sum_of(tally.ways[..index])
+    invariant sum.value() == sum_of_totals(tally.lowest.value(), tally.ways[..index])
+
+    if ways.is_zero() { continue }
+
+    total = tally.lowest.add_int(index)
+    sum = sum.add(total.mul(ways.to_integer()))
+    chance = Chance { total, probability: Fraction(ways.to_integer(), all_ways) }
+    prove chance.numerator_over(all) == ways.value()
+    chances.push(chance)
+  }
+
+  Odds { chances, average: Fraction(sum, all_ways) }
+}
+
+// Passes the report to `print` a line at a time, since all of it may be very long.
+pub fn Odds.write<E>(self, print: fn([u8]) fails E) {
+  var width = "total".size
+  for chance in @chances { width = max(width, chance.total.decimal().size) }
+
+  print("{"total".pad_start(width)}  probability\n")
+  for chance in @chances {
+    print("{chance.total.decimal().pad_start(width)}  {chance.probability}\n")
+  }
+
+  mixed = if @average.mixed_text() is some(text) { " = {text}" } else { "" }
+  print("average: {@average}{mixed}\n")
+}
