@@ -1,0 +1,59 @@
+// Reads a dice expression. Letters may be in either case, and spaces may go between the parts.
+//
+//     expression = ["+" | "-"] term {("+" | "-") term}
+//     term       = number | [number] "d" number
+import scan { Scanner }
+import ./expression { Die, Operand, Pool, Positive, Term }
+
+const digits = ascii_set("0123456789")
+
+// Fails with a `scan.ParseError` at the first mistake.
+pub fn parse(text: Str) -> List<Term> {
+  lowered = text.lower_ascii()
+  var input = scan.new(lowered), terms = List<Term>()
+  loop {
+    is_subtracted = input.eat_token("-")
+    has_sign = is_subtracted or input.eat_token("+")
+    if not has_sign and not terms.is_empty() { fail input.error("expected + or -") }
+
+    terms.push(Term { is_subtracted, operand: parse_operand(edit input) })
+    if input.skip_to_token() is none { return terms }
+  }
+}
+
+fn parse_operand(edit input: Scanner) -> Operand {
+  start = token_start(edit input)
+  if input.eat_token("d") { return :pool(parse_pool(edit input, 1)) }
+
+  number = parse_number(edit input, "dice such as 2d6, or a number")
+  if not input.eat_token("d") { return :number(number) }
+
+  count = Positive.of(number) else fail input.error_at(start, "the number of dice can't be 0")
+  :pool(parse_pool(edit input, count))
+}
+
+// Reads what follows the "d".
+fn parse_pool(edit input: Scanner, count: Positive) -> Pool {
+  sides = parse_positive(edit input, "the number of sides")
+  Pool { count, die: Die { sides } }
+}
+
+fn parse_positive(edit input: Scanner, meaning: Str) -> Positive {
+  start = token_start(edit input)
+  number = parse_number(edit input, meaning)
+  Positive.of(number) else fail input.error_at(start, "{meaning} can't be 0")
+}
+
+fn parse_number(edit input: Scanner, meaning: Str) -> Int {
+  start = token_start(edit input)
+  word = input.eat_word(digits)
+  if word.is_empty() { fail input.error("expected {meaning}") }
+
+  word.to_int() else fail input.error_at(start, "a number can't be above {Int.max_value()}")
+}
+
+// Skips any spaces, and returns the offset of what follows them.
+fn token_start(edit input: Scanner) -> Size {
+  _ = input.skip_to_token()
+  input.offset()
+}

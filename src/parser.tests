@@ -1,0 +1,27 @@
+// Returns the offset and the message of the first mistake.
+fn mistake(text: Str) -> Text {
+  _ = parse(text) catch e { return "{e.offset}: {e.message}" }
+  "no mistake"
+}
+
+test "dice and numbers are added and subtracted" {
+  expect parse("-d4+2d6-3") == [
+    Term { is_subtracted: true, operand: :pool(Pool { count: 1, die: Die { sides: 4 } }) },
+    Term { is_subtracted: false, operand: :pool(Pool { count: 2, die: Die { sides: 6 } }) },
+    Term { is_subtracted: true, operand: :number(3) },
+  ]
+}
+
+test "spaces and capitals make no difference" { expect parse(" + 2 D 6 - 1 ") == parse("2d6-1") }
+
+test "a mistake is reported where it is" {
+  expect mistake("") == "0: expected dice such as 2d6, or a number"
+  expect mistake("2d6 + ") == "6: expected dice such as 2d6, or a number"
+  expect mistake("2d6 + -1") == "6: expected dice such as 2d6, or a number"
+  expect mistake("2d") == "2: expected the number of sides"
+  expect mistake("2d 0") == "3: the number of sides can't be 0"
+  expect mistake("1 + 0d6") == "4: the number of dice can't be 0"
+  expect mistake("2d1 0") == "4: expected + or -"
+  expect mistake("1.5") == "1: expected + or -"
+  expect mistake("d9223372036854775808") == "1: a number can't be above 9223372036854775807"
+}
