@@ -1,8 +1,12 @@
 // What a dice expression says. An expression is a list of terms, which are added up.
+import ./faces { Faces }
 
 pub type Positive = Int where it >= 1
 
-pub data Die { sides: Positive }
+// A die that first shows one of the faces is rolled again, once or until it shows another face.
+pub type Reroll = once(Faces) | repeatedly(Faces)
+
+pub data Die { sides: Positive, reroll: Reroll? = none }
 pub data Pool { count: Positive, die: Die }
 
 pub type Operand = number(Int) | pool(Pool)

@@ -1,9 +1,13 @@
 // Reads a dice expression. Letters may be in either case, and spaces may go between the parts.
 //
 //     expression = ["+" | "-"] term {("+" | "-") term}
-//     term       = number | [number] "d" number
+//     term       = number | [number] "d" number {rule}
+//     rule       = ("ro" | "rr") faces
+//     faces      = range {"," range}
+//     range      = number [".." number]
 import scan { Scanner }
-import ./expression { Die, Operand, Pool, Positive, Term }
+import ./expression { Die, Operand, Pool, Positive, Reroll, Term }
+import ./faces { FaceRange, Faces }
 
 const digits = ascii_set("0123456789")
 
@@ -35,7 +39,57 @@ fn parse_operand(edit input: Scanner) -> Operand {
 // Reads what follows the "d".
 fn parse_pool(edit input: Scanner, count: Positive) -> Pool {
   sides = parse_positive(edit input, "the number of sides")
-  Pool { count, die: Die { sides } }
+  var die = Die { sides }
+  loop {
+    start = token_start(edit input)
+    if input.eat_token("r") {
+      if die.reroll is not none {
+        fail input.error_at(start, "a pool can have only one reroll rule")
+      }
+
+      die.reroll = parse_reroll(edit input, sides)
+    } else {
+      return Pool { count, die }
+    }
+  }
+}
+
+// Reads what follows the "r". Other dice tools disagree on what "r" alone means, so it's refused.
+fn parse_reroll(edit input: Scanner, sides: Positive) -> Reroll {
+  if input.eat("o") { return :once(parse_faces(edit input, sides)) }
+  if not input.eat("r") {
+    fail input.error("expected ro to reroll once, or rr to reroll repeatedly")
+  }
+
+  start = token_start(edit input)
+  faces = parse_faces(edit input, sides)
+  if faces.count() == sides {
+    fail input.error_at(start, "rerolling every face would never end")
+  }
+
+  :repeatedly(faces)
+}
+
+fn parse_faces(edit input: Scanner, sides: Positive) -> Faces {
+  var ranges = List<FaceRange>()
+  loop {
+    start = token_start(edit input)
+    low = parse_face(edit input, sides)
+    high = if input.eat_token("..") { parse_face(edit input, sides) } else { low }
+    if high < low {
+      fail input.error_at(start, "a range of faces has to go from low to high")
+    }
+
+    ranges.push(FaceRange { low, high })
+    if not input.eat_token(",") { return Faces(ranges) }
+  }
+}
+
+fn parse_face(edit input: Scanner, sides: Positive) -> Int {
+  start = token_start(edit input)
+  face = parse_number(edit input, "a face to reroll")
+  if not (1 <= face <= sides) { fail input.error_at(start, "a d{sides} has no face {face}") }
+  face
 }
 
 fn parse_positive(edit input: Scanner, meaning: Str) -> Positive {

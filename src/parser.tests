@@ -25,3 +25,18 @@ test "a mistake is reported where it is" {
   expect mistake("1.5") == "1: expected + or -"
   expect mistake("d9223372036854775808") == "1: a number can't be above 9223372036854775807"
 }
+
+test "a reroll has to name real faces, and has to end" {
+  expect mistake("d6r1") == "3: expected ro to reroll once, or rr to reroll repeatedly"
+  expect mistake("d6ro") == "4: expected a face to reroll"
+  expect mistake("d6ro1,") == "6: expected a face to reroll"
+  expect mistake("d6ro0") == "4: a d6 has no face 0"
+  expect mistake("d6ro5..7") == "7: a d6 has no face 7"
+  expect mistake("d6ro3..2") == "4: a range of faces has to go from low to high"
+  expect mistake("d6ro1rr2") == "5: a pool can have only one reroll rule"
+  expect mistake("d6rr4..6,1..4") == "4: rerolling every face would never end"
+  expect mistake("d6rr1..3,1..3") == "no mistake"
+  expect mistake("d6ro1..6") == "no mistake"
+  expect mistake("d9223372036854775807rr1..9223372036854775807,9223372036854775807")
+    == "22: rerolling every face would never end"
+}
