@@ -1,5 +1,6 @@
 // These tests run the real main on a simulated machine.
 import server/scenarios { CommandResult, run_command, start_command }
+import ./model { Sample }
 
 fn with_tool(scene: fn()) { scenarios.run(main, autostart: false, scene) }
 
@@ -19,6 +20,12 @@ test "it prints each total with its probability, and the average" with scenarios
     expect run_command("2d3+1") == CommandResult { stdout }
     expect run_command("2d3 + 1") == CommandResult { stdout }
     expect run_command("-d3 -d3 +9") == CommandResult { stdout }
+  })
+}
+
+test "the output matches a model that plays out every roll" (sample: Sample) with scenarios {
+  with_tool(() => {
+    expect run_command(sample.text()) == CommandResult { stdout: sample.report() }
   })
 }
 
