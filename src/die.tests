@@ -14,3 +14,16 @@ test "a face that's rerolled once can still come up" {
 test "a face that's rerolled repeatedly never comes up" {
   expect tally_for("d6rr1,3..4") == tally_of(1, [0, 1, 0, 0, 1, 1])
 }
+
+test "only the last explosion can end on the top face" {
+  expect tally_for("d3e2") == tally_of(1, [9, 9, 0, 3, 3, 0, 1, 1, 1])
+  expect tally_for("d1e3") == tally_of(1, [0, 0, 0, 1])
+}
+
+test "a rerolled die can explode, and its extra rolls aren't rerolled" {
+  expect tally_for(each("d3ro1e1", "d3e1ro1")) == tally_of(1, [3, 12, 0, 4, 4, 4])
+}
+
+test "a top face that's rerolled away doesn't explode" {
+  expect tally_for("d3rr3e1") == tally_of(1, [3, 3, 0, 0, 0, 0])
+}

@@ -6,7 +6,8 @@ pub type Positive = Int where it >= 1
 // A die that first shows one of the faces is rolled again, once or until it shows another face.
 pub type Reroll = once(Faces) | repeatedly(Faces)
 
-pub data Die { sides: Positive, reroll: Reroll? = none }
+// `explosions` is the most extra rolls that the die may get for showing its top face.
+pub data Die { sides: Positive, reroll: Reroll? = none, explosions: Int = 0 } where explosions >= 0
 pub data Pool { count: Positive, die: Die }
 
 pub type Operand = number(Int) | pool(Pool)

@@ -2,10 +2,18 @@
 // It calls none of the program's code.
 
 type Few = Int where 1 <= it <= 4
+type Explosions = Int where 0 <= it <= 2
 type RerollRule = no_reroll | once | repeatedly
 
 // `marks` says which faces are rerolled.
-pub data SamplePool { count: Few, sides: Few, reroll: RerollRule, marks: [Bool; 4] }
+pub data SamplePool {
+  count: Few,
+  sides: Few,
+  reroll: RerollRule,
+  marks: [Bool; 4],
+  explosions: Explosions,
+}
+
 pub data Sample { first: SamplePool, second: SamplePool?, subtracts: Bool, bonus: i8 }
 
 // How many of the equally likely rolls give each total.
@@ -25,7 +33,8 @@ fn SamplePool.rerolled(self) -> List<Int> {
 fn SamplePool.text(self) -> Text {
   faces = @rerolled().map(face => "{face}").join(",")
   reroll = if faces.is_empty() { "" } else if @reroll == :once { "ro{faces}" } else { "rr{faces}" }
-  "{@count}d{@sides}{reroll}"
+  explode = if @explosions == 0 { "" } else { "e{@explosions}" }
+  "{@count}d{@sides}{reroll}{explode}"
 }
 
 pub fn Sample.text(self) -> Text {
@@ -40,15 +49,28 @@ fn sequences(choices: [Int], length: Int) -> List<List<Int>> {
   sequences(choices, length - 1).flat_map(start => choices.map(choice => start + [choice]))
 }
 
-// Plays one die, given its first roll and its reroll. Returns none if it has to start again.
+// Plays one die, given its first roll, its reroll and its extra rolls. Returns none if it has to
+// start again.
 fn SamplePool.play_die(self, rolls: [Int]) -> Int? {
-  if not @rerolled().has(rolls[0]) { return rolls[0] }
-  if @reroll == :once { rolls[1] } else { none }
+  var face = rolls[0]
+  if @rerolled().has(face) {
+    if @reroll == :repeatedly { return none }
+    face = rolls[1]
+  }
+
+  var value = face
+  for extra in rolls[2..] {
+    if face != @sides { break }
+    face = extra
+    value += extra
+  }
+
+  value
 }
 
 fn SamplePool.outcomes(self) -> Outcomes {
   var die = Outcomes(), pool = Outcomes()
-  for rolls in sequences(List.filled_by(@sides, index => index + 1), 2) {
+  for rolls in sequences(List.filled_by(@sides, index => index + 1), 2 + @explosions) {
     if @play_die(rolls) is some(value) { die.get_or_insert(value, 0) += 1 }
   }
 

@@ -2,7 +2,7 @@
 //
 //     expression = ["+" | "-"] term {("+" | "-") term}
 //     term       = number | [number] "d" number {rule}
-//     rule       = ("ro" | "rr") faces
+//     rule       = ("ro" | "rr") faces | "e" number
 //     faces      = range {"," range}
 //     range      = number [".." number]
 import scan { Scanner }
@@ -48,6 +48,12 @@ fn parse_pool(edit input: Scanner, count: Positive) -> Pool {
       }
 
       die.reroll = parse_reroll(edit input, sides)
+    } else if input.eat_token("e") {
+      if die.explosions > 0 {
+        fail input.error_at(start, "a pool can have only one explode rule")
+      }
+
+      die.explosions = parse_positive(edit input, "the number of times that a die may explode")
     } else {
       return Pool { count, die }
     }

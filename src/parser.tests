@@ -40,3 +40,9 @@ test "a reroll has to name real faces, and has to end" {
   expect mistake("d9223372036854775807rr1..9223372036854775807,9223372036854775807")
     == "22: rerolling every face would never end"
 }
+
+test "explosions need one stated bound" {
+  expect mistake("d6e") == "3: expected the number of times that a die may explode"
+  expect mistake("d6e0") == "3: the number of times that a die may explode can't be 0"
+  expect mistake("d6e1e2") == "4: a pool can have only one explode rule"
+}
