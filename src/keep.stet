@@ -1,0 +1,75 @@
+// Counts the totals of a pool that keeps only some of its dice, without listing its rolls.
+//
+// The count goes through a die's values from the lowest up, and decides how many of the dice show
+// each one. The first dice to be placed are the ones that are kept, so a partial outcome is just
+// how many dice are placed and their total. Once enough are placed, the rest may show anything
+// higher.
+import big { Nat }
+import ./fraction { divide_exactly }
+import ./tally { Tally, add_up, extend_into, sum_of }
+
+// The sum of the highest `kept` of `count` dice.
+pub fn keep_highest(die: Tally, count: Int, kept: Int) -> Tally {
+  require 1 <= kept <= count
+  claim sum_of(result.ways) == big.power(sum_of(die.ways), count)
+
+  keep_lowest(die.negated(), count, kept).negated()
+}
+
+// The sum of the lowest `kept` of `count` dice.
+pub fn keep_lowest(die: Tally, count: Int, kept: Int) -> Tally {
+  require 1 <= kept <= count
+
+  // No roll is lost or counted twice. This is checked below, on every call.
+  claim sum_of(result.ways) == big.power(sum_of(die.ways), count)
+
+  // `partial[placed][i]` is the number of ways for that many dice to total `i` above their lowest.
+  var partial = List.filled(kept, List<Nat>())
+  partial[0].push(Nat.from_u64(1))
+  var finished = List.filled(kept * (die.ways.size - 1) + 1, Nat.zero())
+  var higher = add_up(die.ways)
+
+  for value, ways in die.ways {
+    higher = higher.checked_sub(ways) else panic("a sum includes each of its parts")
+
+    // Outcomes only move to later rows, so going backward doesn't place a value twice.
+    for placed in reverse 0..kept {
+      var row = replace(edit partial[placed], [])
+      row.grow_to(placed * value + 1, Nat.zero())
+      needed = kept - placed
+      step = Step(count - placed, needed, ways, higher)
+      extend_into(edit finished, row, needed * value, step.enough)
+      for showing in 1..needed {
+        extend_into(edit partial[placed + showing], row, showing * value, step.exactly[showing])
+      }
+
+      partial[placed] = row  // These are the outcomes in which no die shows the value.
+    }
+  }
+
+  if add_up(finished).compare(add_up(die.ways).pow(count)) != 0 { panic("a roll was miscounted") }
+  Tally { lowest: die.lowest.mul_int(kept), ways: finished }
+}
+
+// The ways for the dice that aren't placed yet to show one value.
+// - `exactly[n]`: n of them show it, which is too few. The others stay unplaced.
+// - `enough`: as many as are needed show it, or more, and the others show something higher.
+type Step { exactly: List<Nat>, enough: Nat }
+
+// One die has `ways` to show the value, and `higher` ways to show something above it.
+fn Step.new(unplaced: Int, needed: Int, ways: Nat, higher: Nat) -> Step {
+  // Far more dice may be dropped than kept, so `enough` is found by taking away the other cases.
+  var exactly = List<Nat>(), enough = ways.add(higher).pow(unplaced)
+  var choices = Nat.from_u64(1)  // This is the number of ways to choose which dice show the value.
+  for showing in 0..needed {
+    exactly.push(choices.mul(ways.pow(showing)))
+    too_few = exactly[showing].mul(higher.pow(unplaced - showing))
+    enough = enough.checked_sub(too_few) else panic("the cases don't overlap")
+    choices = divide_exactly(
+      choices.mul(Nat.from_u64(u64(unplaced - showing))),
+      Nat.from_u64(u64(showing + 1)),
+    )
+  }
+
+  Step { exactly, enough }
+}
