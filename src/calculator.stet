@@ -2,6 +2,7 @@
 import big { Integer }
 import ./die { tally_die }
 import ./expression { Pool, Term }
+import ./keep { keep_highest, keep_lowest }
 import ./odds { Odds }
 import ./tally { Tally }
 
@@ -21,4 +22,12 @@ fn tally_terms(terms: [Term]) -> Tally {
   sum
 }
 
-fn tally_pool(pool: Pool) -> Tally { tally_die(pool.die).repeated(pool.count) }
+// Keeping comes last, so it compares the dice by their values after rerolls and explosions.
+fn tally_pool(pool: Pool) -> Tally {
+  die = tally_die(pool.die)
+  keep = pool.keep else return die.repeated(pool.count)
+  match keep.end {
+    :highest => keep_highest(die, pool.count, keep.count)
+    :lowest => keep_lowest(die, pool.count, keep.count)
+  }
+}

@@ -8,7 +8,11 @@ pub type Reroll = once(Faces) | repeatedly(Faces)
 
 // `explosions` is the most extra rolls that the die may get for showing its top face.
 pub data Die { sides: Positive, reroll: Reroll? = none, explosions: Int = 0 } where explosions >= 0
-pub data Pool { count: Positive, die: Die }
+
+pub type End = highest | lowest
+pub data Keep { end: End, count: Positive }
+
+pub data Pool { count: Positive, die: Die, keep: Keep? = none }
 
 pub type Operand = number(Int) | pool(Pool)
 pub data Term { is_subtracted: Bool, operand: Operand }

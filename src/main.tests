@@ -23,6 +23,16 @@ test "it prints each total with its probability, and the average" with scenarios
   })
 }
 
+// The answers come from listing all 6^8 rolls of four dice and their rerolls.
+test "four dice, with ones rerolled once and the best three kept" with scenarios {
+  with_tool(() => {
+    lines = run_command("4d6ro1kh3").stdout.lines().map(line => "{line}")
+    expect lines.size == 18
+    expect lines[13] == "   15  232211/1679616"
+    expect lines[17] == "average: 22283789/1679616 = 13 + 448781/1679616"
+  })
+}
+
 test "the output matches a model that plays out every roll" (sample: Sample) with scenarios {
   with_tool(() => {
     expect run_command(sample.text()) == CommandResult { stdout: sample.report() }

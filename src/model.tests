@@ -3,6 +3,7 @@
 
 type Few = Int where 1 <= it <= 4
 type Explosions = Int where 0 <= it <= 2
+type KeepRule = keep_all | highest(Few) | lowest(Few)
 type RerollRule = no_reroll | once | repeatedly
 
 // `marks` says which faces are rerolled.
@@ -12,6 +13,7 @@ pub data SamplePool {
   reroll: RerollRule,
   marks: [Bool; 4],
   explosions: Explosions,
+  keep: KeepRule,
 }
 
 pub data Sample { first: SamplePool, second: SamplePool?, subtracts: Bool, bonus: i8 }
@@ -34,7 +36,13 @@ fn SamplePool.text(self) -> Text {
   faces = @rerolled().map(face => "{face}").join(",")
   reroll = if faces.is_empty() { "" } else if @reroll == :once { "ro{faces}" } else { "rr{faces}" }
   explode = if @explosions == 0 { "" } else { "e{@explosions}" }
-  "{@count}d{@sides}{reroll}{explode}"
+  keep = match @keep {
+    :keep_all => ""
+    :highest(kept) => "kh{min(kept, @count)}"
+    :lowest(kept) => "kl{min(kept, @count)}"
+  }
+
+  "{@count}d{@sides}{reroll}{explode}{keep}"
 }
 
 pub fn Sample.text(self) -> Text {
@@ -77,7 +85,13 @@ fn SamplePool.outcomes(self) -> Outcomes {
   for values in sequences(die.keys(), @count) {
     var ways: i128 = 1
     for value in values { ways *= die.get(value) else panic("it's a key") }
-    pool.get_or_insert(values.sum(), 0) += ways
+    total = match @keep {
+      :keep_all => values.sum()
+      :highest(kept) => values.sorted().last_items(kept).sum()
+      :lowest(kept) => values.sorted().first_items(kept).sum()
+    }
+
+    pool.get_or_insert(total, 0) += ways
   }
 
   pool

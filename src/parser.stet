@@ -2,11 +2,11 @@
 //
 //     expression = ["+" | "-"] term {("+" | "-") term}
 //     term       = number | [number] "d" number {rule}
-//     rule       = ("ro" | "rr") faces | "e" number
+//     rule       = ("ro" | "rr") faces | "e" number | ("kh" | "kl") number
 //     faces      = range {"," range}
 //     range      = number [".." number]
 import scan { Scanner }
-import ./expression { Die, Operand, Pool, Positive, Reroll, Term }
+import ./expression { Die, End, Keep, Operand, Pool, Positive, Reroll, Term }
 import ./faces { FaceRange, Faces }
 
 const digits = ascii_set("0123456789")
@@ -18,7 +18,10 @@ pub fn parse(text: Str) -> List<Term> {
   loop {
     is_subtracted = input.eat_token("-")
     has_sign = is_subtracted or input.eat_token("+")
-    if not has_sign and not terms.is_empty() { fail input.error("expected + or -") }
+    if not has_sign and terms.last() is some(previous) {
+      rules = if previous.operand is :pool(_) { "a rule (ro, rr, e, kh or kl), " } else { "" }
+      fail input.error("expected {rules}+ or -")
+    }
 
     terms.push(Term { is_subtracted, operand: parse_operand(edit input) })
     if input.skip_to_token() is none { return terms }
@@ -39,7 +42,7 @@ fn parse_operand(edit input: Scanner) -> Operand {
 // Reads what follows the "d".
 fn parse_pool(edit input: Scanner, count: Positive) -> Pool {
   sides = parse_positive(edit input, "the number of sides")
-  var die = Die { sides }
+  var die = Die { sides }, keep: Keep? = none
   loop {
     start = token_start(edit input)
     if input.eat_token("r") {
@@ -54,10 +57,35 @@ fn parse_pool(edit input: Scanner, count: Positive) -> Pool {
       }
 
       die.explosions = parse_positive(edit input, "the number of times that a die may explode")
+    } else if input.eat_token("k") {
+      if keep is not none {
+        fail input.error_at(start, "a pool can have only one keep rule")
+      }
+
+      keep = parse_keep(edit input, count)
     } else {
-      return Pool { count, die }
+      return Pool { count, die, keep }
     }
   }
+}
+
+// Reads what follows the "k".
+fn parse_keep(edit input: Scanner, rolled: Positive) -> Keep {
+  end: End = if input.eat("h") {
+    :highest
+  } else if input.eat("l") {
+    :lowest
+  } else {
+    fail input.error("expected kh to keep the highest, or kl to keep the lowest")
+  }
+
+  start = token_start(edit input)
+  count = parse_positive(edit input, "the number of dice to keep")
+  if count > rolled {
+    fail input.error_at(start, "can't keep {count} of {rolled.with_noun("die", "dice")}")
+  }
+
+  Keep { end, count }
 }
 
 // Reads what follows the "r". Other dice tools disagree on what "r" alone means, so it's refused.

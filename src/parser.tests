@@ -21,7 +21,7 @@ test "a mistake is reported where it is" {
   expect mistake("2d") == "2: expected the number of sides"
   expect mistake("2d 0") == "3: the number of sides can't be 0"
   expect mistake("1 + 0d6") == "4: the number of dice can't be 0"
-  expect mistake("2d1 0") == "4: expected + or -"
+  expect mistake("2d1 0") == "4: expected a rule (ro, rr, e, kh or kl), + or -"
   expect mistake("1.5") == "1: expected + or -"
   expect mistake("d9223372036854775808") == "1: a number can't be above 9223372036854775807"
 }
@@ -45,4 +45,18 @@ test "explosions need one stated bound" {
   expect mistake("d6e") == "3: expected the number of times that a die may explode"
   expect mistake("d6e0") == "3: the number of times that a die may explode can't be 0"
   expect mistake("d6e1e2") == "4: a pool can have only one explode rule"
+}
+
+test "a pool keeps from one of its dice to all of them" {
+  expect mistake("4d6k3") == "4: expected kh to keep the highest, or kl to keep the lowest"
+  expect mistake("4d6kh") == "5: expected the number of dice to keep"
+  expect mistake("4d6kl0") == "5: the number of dice to keep can't be 0"
+  expect mistake("4d6kh5") == "5: can't keep 5 of 4 dice"
+  expect mistake("4d6kh3kl2") == "6: a pool can have only one keep rule"
+  expect mistake("4d6kh4") == "no mistake"
+}
+
+test "the order that rules are written in makes no difference" {
+  rules = each("ro1kh3e2", "e2ro1kh3", "e2kh3ro1", "kh3ro1e2", "kh3 e2 ro1")
+  expect parse("4d6{rules}") == parse("4d6ro1e2kh3")
 }
