@@ -1,12 +1,51 @@
-// Works out the odds of a whole expression.
+// Works out the odds of a whole expression, or refuses one that needs too many states.
 import big { Integer }
 import ./die { tally_die }
 import ./expression { Pool, Term }
 import ./keep { keep_highest, keep_lowest }
 import ./odds { Odds }
+import ./states { Needs }
 import ./tally { Tally }
 
-pub fn calculate(terms: [Term]) -> Odds { Odds.of(tally_terms(terms)) }
+// Within this, no list that the counting makes is longer than a list can be.
+pub const highest_limit = 100_000_000_000_000
+
+pub type StateLimit = Int where 1 <= it <= highest_limit
+pub data TooLarge { needs: Needs, limit: StateLimit }
+
+pub fn calculate(terms: [Term], limit: StateLimit) -> Odds {
+  spec is_too_large = Needs.of(terms).states().value() > limit
+  claim fails == is_too_large
+
+  // A refusal is prompt, because it comes before any counting.
+  claim if is_too_large { tally_terms never called }
+
+  needs = Needs.of(terms)
+  if needs.states().compare(Integer.from_int(limit)) > 0 { fail TooLarge { needs, limit } }
+  Odds.of(tally_terms(terms))
+}
+
+pub fn TooLarge.explanation(self) -> Text {
+  states = @needs.states()
+  var lines: List<Text> = [
+    "this expression needs {with_commas(states)} states, and the limit is {@limit.with_commas()}",
+    "A state is a partial outcome that's tracked while the odds are worked out.",
+  ]
+
+  if states != @needs.outcomes {
+    weight = with_commas(@needs.states_per_outcome())
+    lines.push(
+      "Here each one counts as {weight}, since its numbers may have {with_commas(@needs.bits)} bits."
+    )
+  }
+
+  can_raise = states.to_int() is some(count) and count <= highest_limit
+  raise = if can_raise { ", or pass --max-states {states}" } else { "" }
+  lines.push("Use fewer dice, sides or explosions{raise}.")
+  lines.join("\n  ")
+}
+
+fn with_commas(number: Integer) -> Text { number.decimal().with_commas() }
 
 fn tally_terms(terms: [Term]) -> Tally {
   var sum = Tally.certain(Integer.from_int(0))

@@ -5,15 +5,19 @@ import scan
 import ./calculator
 import ./parser
 
+const exit_too_large: u8 = 1
 const exit_bad_expression: u8 = 2
 const exit_lost_output: u8 = 3
 
 // Prints the exact probability of each total of a dice expression, such as 2d6+3, and the average.
-data Options { words: Words }
+data Options {
+  words: Words,
+  max_states: calculator.StateLimit = 5_000_000,  // refuse an expression that needs more states
+}
 
 type Words = List<cli.AnyText> where it.size > 0
 
-Options is cli.Cli { words as "EXPRESSION" }
+Options is cli.Cli { words as "EXPRESSION", max_states as "--max-states N" }
 
 // Joins the arguments into one line, so that a mistake can be marked on the line below.
 fn Options.expression(self) -> Text {
@@ -38,7 +42,10 @@ fn main() -> u8 {
     return report_error(exit_bad_expression, describe_mistake(expression, e))
   }
 
-  odds = calculator.calculate(terms)
+  odds = calculator.calculate(terms, options.max_states) catch e {
+    return report_error(exit_too_large, e.explanation())
+  }
+
   io.with_stdout(print => odds.write(print)) catch e {
     return report_error(exit_lost_output, "the output is incomplete: {e}")
   }

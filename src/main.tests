@@ -68,6 +68,43 @@ test "a mistake is marked, and no odds are printed" with scenarios {
   })
 }
 
+test "an expression is refused only if it needs more states than the limit" with scenarios {
+  stderr = """
+    dice: this expression needs 59 states, and the limit is 58
+      A state is a partial outcome that's tracked while the odds are worked out.
+      Use fewer dice, sides or explosions, or pass --max-states 59.
+
+    """
+
+  with_tool(() => {
+    expect run_command("2d6 --max-states 58") == CommandResult { exit_code: 1, stderr }
+    expect run_command("2d6 --max-states 59") == run_command("2d6")
+    expect run_command("2d6 --max-states 0").exit_code == 2
+  })
+}
+
+test "a refusal says when long numbers are the cause" with scenarios {
+  stderr = """
+    dice: this expression needs 162,000,000,000,000 states, and the limit is 5,000,000
+      A state is a partial outcome that's tracked while the odds are worked out.
+      Here each one counts as 9,000,000,000,000, since its numbers may have 3,000,000,000 bits.
+      Use fewer dice, sides or explosions.
+
+    """
+
+  with_tool(() => {
+    expect run_command("1000000000d6kh1") == CommandResult { exit_code: 1, stderr }
+  })
+}
+
+test "the largest numbers are refused, even under the highest limit" with scenarios {
+  pattern = each("Nd6", "dN", "d6eN", "Nd1kl1", "Nd1khN", "dNrr2..N", "NdNro1..NeNkhN")
+  expression = pattern.replace("N", "{Int.max_value()}")
+  with_tool(() => {
+    expect run_command("{expression} --max-states {calculator.highest_limit}").exit_code == 1
+  })
+}
+
 test "a reader that goes away ends the tool with 141" with scenarios {
   with_tool(() => {
     process = start_command("2d6")

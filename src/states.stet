@@ -1,0 +1,76 @@
+// Works out how many states an expression needs, by formula, so that it takes no time however large
+// the expression is. The formulas have to follow the loops in die, tally and keep.
+import big { Integer }
+import ./expression { Die, Pool, Term }
+
+// A partial outcome whose count of ways fits in this many bits is one state.
+pub const bits_per_state = 1_000
+
+// - `outcomes`: the partial outcomes that the counting goes through.
+// - `bits`: the most bits that a count of ways can have.
+pub data Needs { outcomes: Integer, bits: Integer }
+
+// The time to multiply or reduce long numbers grows with the square of their length. Without this,
+// 1000000000d6kh1 would pass as a few states, and never finish.
+pub fn Needs.states_per_outcome(self) -> Integer {
+  unit = Integer.from_int(bits_per_state * bits_per_state)
+  weight = @bits.mul(@bits).div_rounded(unit, :ceiling) else panic("the unit isn't zero")
+  if weight.is_zero() { Integer.from_int(1) } else { weight }
+}
+
+pub fn Needs.states(self) -> Integer { @outcomes.mul(@states_per_outcome()) }
+
+pub fn Needs.of(terms: [Term]) -> Needs {
+  var outcomes = Integer.from_int(0), bits = Integer.from_int(0), totals = Integer.from_int(1)
+  for term in terms {
+    :pool(pool) = term.operand else {
+      outcomes = outcomes.add(totals)
+      continue
+    }
+
+    // Each running total is paired with each of the pool's totals.
+    spread = die_values(pool.die).sub_int(1).mul_int(pool.keep?.count else pool.count)
+    outcomes = outcomes.add(pool_outcomes(pool)).add(totals.mul(spread.add_int(1)))
+    totals = totals.add(spread)
+    bits = bits.add(die_bits(pool.die).mul_int(pool.count))
+  }
+
+  Needs { outcomes, bits }
+}
+
+// The values from 1 to the die's highest, including any that can't come up.
+fn die_values(die: Die) -> Integer {
+  Integer.from_int(die.explosions).add_int(1).mul_int(die.sides)
+}
+
+fn die_bits(die: Die) -> Integer {
+  rolls = Integer.from_int(die.explosions).add_int(if die.reroll is some(:once(_)) { 2 } else { 1 })
+  rolls.mul_int(max(die.sides - 1, 1).bit_width())
+}
+
+fn pool_outcomes(pool: Pool) -> Integer {
+  values = die_values(pool.die)
+  counting = if pool.keep is some(keep) {
+    // At the value with index v, the row for p placed dice has p * v + 1 totals, and each of those
+    // goes on in kept - p ways. This is the sum over every v and p.
+    after_kept = Integer.from_int(keep.count).add_int(1)
+    values.mul(choose(after_kept, 2)).add(choose(values, 2).mul(choose(after_kept, 3)))
+  } else {
+    // After n dice there are n * (values - 1) + 1 totals, and each is paired with every value.
+    totals = choose(Integer.from_int(pool.count), 2).mul(values.sub_int(1)).add_int(pool.count)
+    totals.mul(values)
+  }
+
+  values.add(counting)
+}
+
+// The binomial coefficient.
+fn choose(from: Integer, picks: Int) -> Integer {
+  var ways = Integer.from_int(1)
+  for picked in 0..picks {
+    product = ways.mul(from.sub_int(picked))
+    ways = product.div_rounded(Integer.from_int(picked + 1), :down) else panic("it isn't zero")
+  }
+
+  ways
+}

@@ -1,0 +1,20 @@
+import ./parser
+
+fn states(text: Str) -> Text { "{Needs.of(parser.parse(text)).states()}" }
+
+test "small expressions need the states that can be counted by hand" {
+  expect states("5") == "1"
+  expect states("2d6") == "{6 + (1 * 6 + 6 * 6) + 11}"
+  expect states("2d6+1") == "{6 + (1 * 6 + 6 * 6) + 11 + 11}"
+  expect states("d4-d6") == "{(4 + 4 + 4) + (6 + 6 + 4 * 6)}"
+  expect states("d6e2") == "{18 + 18 + 18}"
+  expect states("2d20kh1") == "{20 + 20 + 20}"
+}
+
+test "a long count weighs the square of its thousands of bits, rounded up" {
+  expect states("1000d2kh1") == "6"
+  expect states("1001d2kh1") == "12"
+  expect states("10000d2kh1") == "600"
+  expect states("5000d2ro1kh1") == "600"
+  expect states("5000d2kh1+5000d2kl1") == "1400"
+}
