@@ -5,7 +5,7 @@ import ./expression { Pool, Term }
 import ./keep { keep_highest, keep_lowest }
 import ./odds { Odds }
 import ./states { Needs }
-import ./tally { Tally }
+import ./tally { Meter, Tally }
 
 // Within this, no list that the counting makes is longer than a list can be.
 pub const highest_limit = 100_000_000_000_000
@@ -22,7 +22,11 @@ pub fn calculate(terms: [Term], limit: StateLimit) -> Odds {
 
   needs = Needs.of(terms)
   if needs.states().compare(Integer.from_int(limit)) > 0 { fail TooLarge { needs, limit } }
-  Odds.of(tally_terms(terms))
+
+  var meter = Meter {}
+  tally = tally_terms(terms, edit meter)
+  if needs.outcomes.to_int() != meter.outcomes { panic("the forecast of states was wrong") }
+  Odds.of(tally)
 }
 
 pub fn TooLarge.explanation(self) -> Text {
@@ -47,26 +51,27 @@ pub fn TooLarge.explanation(self) -> Text {
 
 fn with_commas(number: Integer) -> Text { number.decimal().with_commas() }
 
-fn tally_terms(terms: [Term]) -> Tally {
+fn tally_terms(terms: [Term], edit meter: Meter) -> Tally {
   var sum = Tally.certain(Integer.from_int(0))
   for term in terms {
     operand = match term.operand {
       :number(number) => Tally.certain(Integer.from_int(number))
-      :pool(pool) => tally_pool(pool)
+      :pool(pool) => tally_pool(pool, edit meter)
     }
 
-    sum = sum.plus(if term.is_subtracted { operand.negated() } else { operand })
+    sum = sum.plus(if term.is_subtracted { operand.negated() } else { operand }, edit meter)
   }
 
   sum
 }
 
 // Keeping comes last, so it compares the dice by their values after rerolls and explosions.
-fn tally_pool(pool: Pool) -> Tally {
+fn tally_pool(pool: Pool, edit meter: Meter) -> Tally {
   die = tally_die(pool.die)
-  keep = pool.keep else return die.repeated(pool.count)
+  meter.outcomes += die.ways.size
+  keep = pool.keep else return die.repeated(pool.count, edit meter)
   match keep.end {
-    :highest => keep_highest(die, pool.count, keep.count)
-    :lowest => keep_lowest(die, pool.count, keep.count)
+    :highest => keep_highest(die, pool.count, keep.count, edit meter)
+    :lowest => keep_lowest(die, pool.count, keep.count, edit meter)
   }
 }

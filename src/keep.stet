@@ -6,18 +6,18 @@
 // higher.
 import big { Nat }
 import ./fraction { divide_exactly }
-import ./tally { Tally, add_up, extend_into, sum_of }
+import ./tally { Meter, Tally, add_up, extend_into, sum_of }
 
 // The sum of the highest `kept` of `count` dice.
-pub fn keep_highest(die: Tally, count: Int, kept: Int) -> Tally {
+pub fn keep_highest(die: Tally, count: Int, kept: Int, edit meter: Meter) -> Tally {
   require 1 <= kept <= count
   claim sum_of(result.ways) == big.power(sum_of(die.ways), count)
 
-  keep_lowest(die.negated(), count, kept).negated()
+  keep_lowest(die.negated(), count, kept, edit meter).negated()
 }
 
 // The sum of the lowest `kept` of `count` dice.
-pub fn keep_lowest(die: Tally, count: Int, kept: Int) -> Tally {
+pub fn keep_lowest(die: Tally, count: Int, kept: Int, edit meter: Meter) -> Tally {
   require 1 <= kept <= count
 
   // No roll is lost or counted twice. This is checked below, on every call.
@@ -38,9 +38,10 @@ pub fn keep_lowest(die: Tally, count: Int, kept: Int) -> Tally {
       row.grow_to(placed * value + 1, Nat.zero())
       needed = kept - placed
       step = Step(count - placed, needed, ways, higher)
-      extend_into(edit finished, row, needed * value, step.enough)
+      extend_into(edit finished, row, needed * value, step.enough, edit meter)
       for showing in 1..needed {
-        extend_into(edit partial[placed + showing], row, showing * value, step.exactly[showing])
+        edit target = partial[placed + showing]
+        extend_into(edit target, row, showing * value, step.exactly[showing], edit meter)
       }
 
       partial[placed] = row  // These are the outcomes in which no die shows the value.

@@ -1,5 +1,6 @@
 // Works out how many states an expression needs, by formula, so that it takes no time however large
-// the expression is. The formulas have to follow the loops in die, tally and keep.
+// the expression is. The formulas have to follow the loops in die, tally and keep, and the
+// calculator checks after each calculation that they did.
 import big { Integer }
 import ./expression { Die, Pool, Term }
 
@@ -7,7 +8,7 @@ import ./expression { Die, Pool, Term }
 pub const bits_per_state = 1_000
 
 // - `outcomes`: the partial outcomes that the counting goes through.
-// - `bits`: the most bits that a count of ways can have.
+// - `bits`: the ways to roll all the dice number at most 2 to this power.
 pub data Needs { outcomes: Integer, bits: Integer }
 
 // The time to multiply or reduce long numbers grows with the square of their length. Without this,

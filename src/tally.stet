@@ -5,6 +5,9 @@ import big { Integer, Nat }
 // `ways[i]` is the number of ways to roll `lowest + i`. It's zero for a total that can't be rolled.
 pub data Tally { lowest: Integer, ways: List<Nat> } where ways.size > 0
 
+// Counts the partial outcomes as they're tracked, to check the forecast that the limit relies on.
+pub data Meter { outcomes: Int = 0 }
+
 pub spec fn sum_of(ways: [Nat]) -> Int { ways.sum(count => count.value()) }
 
 // The number of ways to roll the total at index `at`, which may be outside the list.
@@ -36,7 +39,7 @@ pub fn add_up(ways: [Nat]) -> Nat {
 
 // Extends each partial outcome in `source` by a step that adds `shift` to its total and can happen
 // in `factor` ways, and adds the results to `target`.
-pub fn extend_into(edit target: [Nat], source: [Nat], shift: Int, factor: Nat) {
+pub fn extend_into(edit target: [Nat], source: [Nat], shift: Int, factor: Nat, edit meter: Meter) {
   require 0 <= shift <= target.size - source.size
   claim every at in 0..target.size {
     target[at].value() == (old target)[at].value() + ways_at(source, at - shift) * factor.value()
@@ -44,6 +47,7 @@ pub fn extend_into(edit target: [Nat], source: [Nat], shift: Int, factor: Nat) {
 
   claim sum_of(target) == sum_of(old target) + sum_of(source) * factor.value()
 
+  meter.outcomes += source.size
   for index, count in source {
     invariant every at in 0..target.size {
       target[at].value()
@@ -57,7 +61,7 @@ pub fn extend_into(edit target: [Nat], source: [Nat], shift: Int, factor: Nat) {
 }
 
 // The sum of two independent rolls.
-pub fn Tally.plus(self, other: Tally) -> Tally {
+pub fn Tally.plus(self, other: Tally, edit meter: Meter) -> Tally {
   claim result.lowest.value() == @lowest.value() + other.lowest.value()
   claim result.ways.size == @ways.size + other.ways.size - 1
   claim every at in 0..result.ways.size {
@@ -75,14 +79,14 @@ pub fn Tally.plus(self, other: Tally) -> Tally {
 
     invariant sum_of(ways) == sum_of(@ways) * sum_of(other.ways[..shift])
 
-    extend_into(edit ways, @ways, shift, factor)
+    extend_into(edit ways, @ways, shift, factor, edit meter)
   }
 
   Tally { lowest: @lowest.add(other.lowest), ways }
 }
 
 // The sum of `count` independent rolls.
-pub fn Tally.repeated(self, count: Int) -> Tally {
+pub fn Tally.repeated(self, count: Int, edit meter: Meter) -> Tally {
   require count >= 0
   claim sum_of(result.ways) == big.power(sum_of(@ways), count)
 
@@ -90,7 +94,7 @@ pub fn Tally.repeated(self, count: Int) -> Tally {
   for done in 0..count {
     invariant sum_of(sum.ways) == big.power(sum_of(@ways), done)
 
-    sum = sum.plus(self)
+    sum = sum.plus(self, edit meter)
   }
 
   sum
