@@ -27,3 +27,9 @@ printf '%s\n' 'dice: expected dice such as 2d6, or a number' '  2d6 + \x1b' '   
 
 expect_exit 0 "$PROGRAM" --help
 expect_text out usage
+
+# Output that can't be written isn't a success.
+if [ -w /dev/full ]; then
+  expect_exit 3 sh -c '"$PROGRAM" 2d6 > /dev/full'
+  expect_text err 'the output is incomplete'
+fi

@@ -1,0 +1,70 @@
+#!/usr/bin/env python3
+# Runs the built program, $PROGRAM, on expressions near the default limit and far beyond it, and
+# checks its answers with Python's own fractions.
+import os
+import subprocess
+import sys
+from collections import Counter
+from fractions import Fraction
+from itertools import combinations_with_replacement
+from math import comb, factorial, prod
+
+if hasattr(sys, "set_int_max_str_digits"):
+    sys.set_int_max_str_digits(0)
+
+
+def run(*arguments, seconds=120):
+    command = [os.environ["PROGRAM"], *arguments]
+    return subprocess.run(command, capture_output=True, text=True, timeout=seconds)
+
+
+def reduced(text):
+    assert str(Fraction(text)) == text, f"{text} isn't in lowest terms"
+    return Fraction(text)
+
+
+def odds(*arguments):
+    """Returns each total's probability, after checking that they agree with each other."""
+    result = run(*arguments)
+    assert result.returncode == 0, result.stderr
+    _, *rows, last = result.stdout.splitlines()
+    chances = {int(total): reduced(chance) for total, chance in map(str.split, rows)}
+    assert len(chances) == len(rows) and sum(chances.values()) == 1
+    assert reduced(last.split()[1]) == sum(total * chance for total, chance in chances.items())
+    return chances
+
+
+def keep_by_listing(die, count, total_of):
+    """Goes through every sorted hand of `count` dice."""
+    chances = Counter()
+    for hand in combinations_with_replacement(sorted(die), count):
+        orders = factorial(count) // prod(map(factorial, Counter(hand).values()))
+        chances[total_of(hand)] += orders * prod(die[value] for value in hand)
+    return chances
+
+
+coins = {2000 + twos: Fraction(comb(2000, twos), 2**2000) for twos in range(2001)}
+assert odds("2000d2", "--max-states", "20000000") == coins
+
+best = {face: Fraction(face**20000 - (face - 1) ** 20000, 6**20000) for face in range(1, 7)}
+assert odds("20000d6kh1") == best
+
+# This is a d4 that rerolls ones once and explodes once.
+die = {1: Fraction(1, 16), 2: Fraction(5, 16), 3: Fraction(5, 16)}
+die.update({value: Fraction(5, 64) for value in range(5, 9)})
+assert odds("12d4ro1e1kh7") == keep_by_listing(die, 12, lambda hand: sum(hand[-7:]))
+assert odds("12d4ro1e1kl5") == keep_by_listing(die, 12, lambda hand: sum(hand[:5]))
+
+for expression in ["400d6", "30d100", "100d6kh95", "40d20kh35", "d6e1000"]:
+    odds(expression)
+
+# This is the largest single die that the default limit allows.
+lines = run("d1666666").stdout.splitlines()
+assert lines[1:-1] == [f"{face:7}  1/1666666" for face in range(1, 1666667)]
+
+many_terms = "+".join(["d1000"] * 20000)
+many_faces = "d1000000000000rr" + ",".join(map(str, range(30000, 0, -2)))
+for expression in ["d1666667", "1000000d1000000", "d2e400000", many_terms, many_faces]:
+    result = run(expression, seconds=10)
+    assert (result.returncode, result.stdout) == (1, ""), expression[:40]
+    assert "states, and the limit is 5,000,000" in result.stderr
