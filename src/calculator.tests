@@ -37,3 +37,21 @@ test "larger pools meet their forecast, and their probabilities add up to one" (
 
   expect top == bottom
 }
+
+const numbers: List<Text> = ["0", "1", "2", "3", "6", "40", "9223372036854775807", ""]
+const symbols: List<Text> = ["d", "+", "-", "ro", "rr", ",", "..", "e", "kh", "kl", " ", "é"]
+
+test "any jumble of symbols is answered or refused" (start: u8, pieces: List<(u8, u8)>) {
+  var text = "{numbers[start % numbers.size]}d6"
+  for (symbol, number) in pieces.first_items(6) {
+    text += symbols[symbol % symbols.size] + numbers[number % numbers.size]
+    terms = parser.parse(text) catch mistake {
+      // The mark under a mistake relies on this.
+      expect text.bytes[..mistake.offset].is_ascii()
+      continue
+    }
+
+    odds = calculate(terms, 20_000) catch TooLarge(_) { continue }
+    expect not odds.chances.is_empty()
+  }
+}
