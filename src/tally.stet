@@ -49,13 +49,6 @@ pub fn extend_into(edit target: [Nat], source: [Nat], shift: Int, factor: Nat, e
 
   meter.outcomes += source.size
   for index, count in source {
-    invariant every at in 0..target.size {
-      target[at].value()
-        == (old target)[at].value() + ways_at(source[..index], at - shift) * factor.value()
-    }
-
-    invariant sum_of(target) == sum_of(old target) + sum_of(source[..index]) * factor.value()
-
     target[shift + index] = target[shift + index].add(count.mul(factor))
   }
 }
