@@ -18,3 +18,15 @@
 6. If my expression needs more states than my limit, I'm told why before any counting starts. If it
    doesn't, I get my answer.
 7. If I mistype an expression, I'm told where, and never get the odds of something else.
+
+## Other rules that a user would notice
+- A whole number has no denominator, so a certain total's probability is `1`.
+- The average is also given as a whole part and the rest, unless one of those is zero.
+- These are mistakes: no dice, no sides, `e0`, keeping none or more than are rolled, a face that the
+  die doesn't have, and `rr` on every face. So are `r` and `k` alone, and a rule with no number.
+- A face that's listed twice for a reroll counts once.
+- A number in an expression is at most 9,223,372,036,854,775,807. Totals have no such bound.
+- `--max-states` is from 1 to 100,000,000,000,000, which keeps every list within what Stet allows.
+- Totals that can't come up, such as 6 on `d6e1`, still count as states.
+- The arguments are joined with spaces, so an expression needs no quotes and may begin with `-`. An
+  unknown option is therefore reported as a mistake in the expression.
