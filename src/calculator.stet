@@ -8,7 +8,7 @@ import ./states { Needs }
 import ./tally { Meter, Tally }
 
 // Within this, no list that the counting makes is longer than a list can be.
-pub const highest_limit = 100_000_000_000_000
+const highest_limit = 100_000_000_000_000
 
 pub type StateLimit = Int where 1 <= it <= highest_limit
 pub data TooLarge { needs: Needs, limit: StateLimit }

@@ -55,3 +55,9 @@ test "any jumble of symbols is answered or refused" (start: u8, pieces: List<(u8
     expect not odds.chances.is_empty()
   }
 }
+
+test "the largest numbers are refused, even under the highest limit" {
+  pattern = each("Nd6", "dN", "d6eN", "Nd1kl1", "Nd1khN", "dNrr2..N", "NdNro1..NeNkhN")
+  terms = parser.parse(pattern.replace("N", "{Int.max_value()}"))
+  expect calculate(terms, highest_limit) fails TooLarge { .. }
+}

@@ -97,14 +97,6 @@ test "a refusal says when long numbers are the cause" with scenarios {
   })
 }
 
-test "the largest numbers are refused, even under the highest limit" with scenarios {
-  pattern = each("Nd6", "dN", "d6eN", "Nd1kl1", "Nd1khN", "dNrr2..N", "NdNro1..NeNkhN")
-  expression = pattern.replace("N", "{Int.max_value()}")
-  with_tool(() => {
-    expect run_command("{expression} --max-states {calculator.highest_limit}").exit_code == 1
-  })
-}
-
 test "a reader that goes away ends the tool with 141" with scenarios {
   with_tool(() => {
     process = start_command("2d6")
