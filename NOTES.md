@@ -30,3 +30,4 @@
 - Totals that can't come up, such as 6 on `d6e1`, still count as states.
 - The arguments are joined with spaces, so an expression needs no quotes and may begin with `-`. An
   unknown option is therefore reported as a mistake in the expression.
+- `--` may come before the expression, where it ends the options. Anywhere else, it's a mistake.

@@ -21,8 +21,17 @@ Options is cli.Cli { words as "EXPRESSION", max_states as "--max-states N" }
 
 // Joins the arguments into one line, so that a mistake can be marked on the line below.
 fn Options.expression(self) -> Text {
-  arguments = @words.map(word => word.text()).join(" ")
-  arguments.words().list().join(" ")
+  var parts = @words.map(word => word.text())
+
+  // The first "--" ends the options, and isn't among the words. If it was inside the expression, it
+  // has to go back there, or the typo "5 -- d6" would be read as "5 d6".
+  arguments = Env.args()
+  if arguments.find_where(argument => argument == "--") is some(at) {
+    parts_before = parts.size - arguments[at + 1..].size
+    if parts_before > 0 { parts.insert(parts_before, "--") }
+  }
+
+  parts.join(" ").words().list().join(" ")
 }
 
 // Only ASCII can come before the first mistake, so its offset is also its column.

@@ -68,6 +68,23 @@ test "a mistake is marked, and no odds are printed" with scenarios {
   })
 }
 
+test "two dashes may come before the expression, but are a mistake inside it" with scenarios {
+  stderr = """
+    dice: expected dice such as 2d6, or a number
+      5 -- d6
+         ^
+
+    """
+
+  with_tool(() => {
+    expect run_command("5 -- d6") == CommandResult { exit_code: 2, stderr }
+    expect run_command("-- 5 -- d6") == CommandResult { exit_code: 2, stderr }
+    expect run_command("-- 5 - d6") == run_command("5-d6")
+    expect run_command("--max-states 99 -- -d6") == run_command("0-d6")
+    expect run_command(each("2d6 --", "2d6 -- -1", "--", "-- -- d6")).exit_code == 2
+  })
+}
+
 test "an expression is refused only if it needs more states than the limit" with scenarios {
   stderr = """
     dice: this expression needs 59 states, and the limit is 58
