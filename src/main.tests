@@ -1,6 +1,6 @@
 // These tests run the real main on a simulated machine.
 import server/scenarios { CommandResult, run_command, start_command }
-import ./model { Sample }
+import ./model { Sample, Spelling }
 
 fn with_tool(scene: fn()) { scenarios.run(main, autostart: false, scene) }
 
@@ -33,9 +33,12 @@ test "four dice, with ones rerolled once and the best three kept" with scenarios
   })
 }
 
-test "the output matches a model that plays out every roll" (sample: Sample) with scenarios {
+test "however it's written, the output matches a model that plays out every roll" (
+  sample: Sample,
+  spelling: Spelling,
+) with scenarios {
   with_tool(() => {
-    expect run_command(sample.text()) == CommandResult { stdout: sample.report() }
+    expect run_command(sample.text(spelling)) == CommandResult { stdout: sample.report() }
   })
 }
 

@@ -1,5 +1,6 @@
 // A slow model of the rules in README.md, which plays out every possible roll of a few small dice.
 // It calls none of the program's code.
+import arrays
 
 type Few = Int where 1 <= it <= 4
 type Explosions = Int where 0 <= it <= 2
@@ -32,23 +33,78 @@ fn SamplePool.rerolled(self) -> List<Int> {
   faces
 }
 
-fn SamplePool.text(self) -> Text {
-  faces = @rerolled().map(face => "{face}").join(",")
-  reroll = if faces.is_empty() { "" } else if @reroll == :once { "ro{faces}" } else { "rr{faces}" }
-  explode = if @explosions == 0 { "" } else { "e{@explosions}" }
-  keep = match @keep {
-    :keep_all => ""
-    :highest(kept) => "kh{min(kept, @count)}"
-    :lowest(kept) => "kl{min(kept, @count)}"
-  }
+// Ways to write the same faces.
+type Listing = one_by_one | ranges | backward | overlapping
+type RuleOrder = Int where 0 <= it <= 5
 
-  "{@count}d{@sides}{reroll}{explode}{keep}"
+const rule_orders = [[0, 1, 2], [0, 2, 1], [1, 0, 2], [1, 2, 0], [2, 0, 1], [2, 1, 0]]
+
+// The choices in writing an expression, none of which should change its odds. `capitals` and
+// `spaces` are used in turn for its parts.
+pub data Spelling {
+  order: RuleOrder,
+  listing: Listing,
+  writes_one_die: Bool,
+  leads_with_plus: Bool,
+  capitals: [Bool; 7],
+  spaces: [Bool; 11],
 }
 
-pub fn Sample.text(self) -> Text {
-  sign = if @subtracts { "-" } else { "+" }
-  second = if @second is some(pool) { "{sign}{pool.text()}" } else { "" }
-  "{@first.text()}{second}{if @bonus < 0 { "" } else { "+" }}{@bonus}"
+// Joins the faces that are next to each other into ranges.
+fn runs(faces: [Int]) -> List<List<Text>> {
+  starts = faces.filter(face => not faces.has(face - 1))
+  ends = faces.filter(face => not faces.has(face + 1))
+  List.filled_by(starts.size, at => ["{starts[at]}", "..", "{ends[at]}"])
+}
+
+fn Listing.parts(self, faces: [Int]) -> List<Text> {
+  singles: List<List<Text>> = faces.map(face => ["{face}"])
+  items = match self {
+    :one_by_one => singles
+    :ranges => runs(faces)
+    :backward => singles.reversed()
+    :overlapping => singles.last_items(2) + runs(faces).reversed() + singles.first_items(2)
+  }
+
+  items.join([","])
+}
+
+fn SamplePool.parts(self, spelling: Spelling) -> List<Text> {
+  var rules = List.filled(3, List<Text>())
+  if not @rerolled().is_empty() {
+    rules[0] = [if @reroll == :once { "ro" } else { "rr" }] + spelling.listing.parts(@rerolled())
+  }
+
+  if @explosions > 0 { rules[1] = ["e", "{@explosions}"] }
+  match @keep {
+    :keep_all => {}
+    :highest(kept) => rules[2] = ["kh", "{min(kept, @count)}"]
+    :lowest(kept) => rules[2] = ["kl", "{min(kept, @count)}"]
+  }
+
+  var parts: List<Text> = ["d", "{@sides}"]
+  if @count > 1 or spelling.writes_one_die { parts.insert(0, "{@count}") }
+  for rule in rule_orders[spelling.order] { parts.extend(rules[rule]) }
+  parts
+}
+
+pub fn Sample.text(self, spelling: Spelling) -> Text {
+  var parts = @first.parts(spelling)
+  if spelling.leads_with_plus { parts.insert(0, "+") }
+  if @second is some(pool) {
+    parts.push(if @subtracts { "-" } else { "+" })
+    parts.append(pool.parts(spelling))
+  }
+
+  parts.append([if @bonus < 0 { "-" } else { "+" }, "{Int(@bonus).abs()}"])
+
+  var text = ""
+  for at, part in parts {
+    if spelling.spaces[at % spelling.spaces.size] { text += " " }
+    text += if spelling.capitals[at % spelling.capitals.size] { part.upper_ascii() } else { part }
+  }
+
+  text
 }
 
 // Every list of `length` numbers from `choices`.
@@ -139,4 +195,20 @@ pub fn Sample.report(self) -> Text {
   if whole > 0 and rest > 0 { report += " = {whole} + {fraction_text(rest, all)}" }
   if whole < 0 and rest < 0 { report += " = {whole} - {fraction_text(-rest, all)}" }
   report + "\n"
+}
+
+test "a spelling can reorder the rules, and use ranges, capitals and spaces" {
+  marks = [true, true, false, true]
+  first = SamplePool { count: 3, sides: 4, reroll: :once, marks, explosions: 2, keep: :lowest(2) }
+  spelling = Spelling {
+    order: 5,
+    listing: :ranges,
+    writes_one_die: false,
+    leads_with_plus: true,
+    capitals: [true; 7],
+    spaces: arrays.map([0, 1, 0, 0, 1, 0, 1, 0, 1, 0, 0], flag => flag == 1),
+  }
+
+  expect Sample { first, second: none, subtracts: false, bonus: -7 }.text(spelling)
+    == "+ 3D4 KL2 E2 RO1..2 ,4.. 4- 7"
 }
