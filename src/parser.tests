@@ -1,3 +1,6 @@
+import ./model { Sample, Spelling }
+import ./reader { Reading, read_expression }
+
 // Returns the offset and the message of the first mistake.
 fn mistake(text: Str) -> Text {
   _ = parse(text) catch e { return "{e.offset}: {e.message}" }
@@ -59,4 +62,43 @@ test "a pool keeps from one of its dice to all of them" {
 test "the order that rules are written in makes no difference" {
   rules = each("ro1kh3e2", "e2ro1kh3", "e2kh3ro1", "kh3ro1e2", "kh3 e2 ro1")
   expect parse("4d6{rules}") == parse("4d6ro1e2kh3")
+}
+
+fn reading(text: Str) -> Reading {
+  :terms(parse(text) catch e { return :mistake(e.offset) })
+}
+
+const keys: List<Text> = [
+  "0", "1", "2", "3", "d", "r", "o", "e", "k", "h", "l", "+", "-", ",", ".", " ", "x", "é",
+]
+
+test "every short ending is read as the second reader reads it, or marked at the same place" {
+  start = each("", "2d3", "d2rr1", "d3ro2..", "2d2kh1e1")
+  for first in keys {
+    for second in keys {
+      for third in keys + [""] {
+        text = start + first + second + third
+        expect (text, reading(text)) == (text, read_expression(text))
+      }
+    }
+  }
+}
+
+test "so is an expression with a key left out, added, replaced or swapped anywhere" (
+  sample: Sample,
+  spelling: Spelling,
+  key: u8,
+) {
+  text = sample.text(spelling)
+  expect reading(text) is :terms(_) and reading(text) == read_expression(text)
+
+  wrong = keys[key % keys.size]
+  for at in 0..text.size {
+    (before, here, after) = (text[..at], text[at..at + 1], text[at + 1..])
+    swapped = after.first_bytes(1) + here + after.last_bytes(max(after.size - 1, 0))
+    endings: List<Text> = ["", after, wrong + here + after, wrong + after, swapped]
+    for typo in endings.map(ending => before + ending) {
+      expect (typo, reading(typo)) == (typo, read_expression(typo))
+    }
+  }
 }

@@ -1,0 +1,159 @@
+// A second reader of the syntax in README.md, to check the parser against. It cuts the text into
+// tokens, and follows a table of what may come next.
+import ./expression { Die, End, Keep, Pool, Term }
+import ./faces { FaceRange, Faces }
+
+// A mistake is given by its offset.
+pub type Reading = terms(List<Term>) | mistake(Int)
+
+type Kind = number | sign | dice | reroll | explode | keep | dots | comma | half_rule | other | end
+data Token { kind: Kind, text: Text, at: Int }
+
+table kind_of(text: Str) -> Kind {
+  "+" or "-"   => :sign
+  "d"          => :dice
+  "ro" or "rr" => :reroll
+  "e"          => :explode
+  "kh" or "kl" => :keep
+  ".."         => :dots
+  ","          => :comma
+  "r" or "k"   => :half_rule
+  else         => :other
+}
+
+fn tokens(text: Str) -> List<Token> {
+  bytes = text.bytes.lower_ascii()
+  var found = List<Token>(), at = 0
+  while at < bytes.size {
+    digits = bytes[at..].find_where(byte => not byte.is_digit()) else (bytes.size - at)
+    pair = bytes[at..].first_items(2).utf8_lossy()
+    size = if digits > 0 { digits } else if kind_of(pair) == :other { 1 } else { pair.size }
+    word = bytes[at..at + size].utf8_lossy()
+    kind = if digits > 0 { Kind.number } else { kind_of(word) }
+    if word != " " { found.push(Token { kind, text: word, at }) }
+    at += size
+  }
+
+  found + [Token { kind: :end, text: "", at }]
+}
+
+// What was read last.
+type Place =
+  | start
+  | sign
+  | count
+  | dice
+  | sides
+  | explode
+  | keep
+  | amount
+  | before_face
+  | low
+  | dots
+  | high
+
+table next_place(place: Place, kind: Kind) -> Place? {
+  :start                             | :sign                   => :sign
+  :start or :sign                    | :number                 => :count
+  :start or :sign or :count          | :dice                   => :dice
+  :dice                              | :number                 => :sides
+  :count or :sides or :amount or :low or :high | :sign or :end => :sign
+  :sides or :amount or :low or :high | :reroll                 => :before_face
+  :sides or :amount or :low or :high | :explode                => :explode
+  :sides or :amount or :low or :high | :keep                   => :keep
+  :explode or :keep                  | :number                 => :amount
+  :before_face                       | :number                 => :low
+  :low                               | :dots                   => :dots
+  :dots                              | :number                 => :high
+  :low or :high                      | :comma                  => :before_face
+  _                                  | _                       => none
+}
+
+// What has been read of one term. `rules` has each rule's name under its first letter.
+data Draft {
+  is_subtracted: Bool = false,
+  count: Int = 1,
+  sides: Int = 0,
+  rules: Map<u8, Text> = Map(),
+  faces: List<FaceRange> = [],
+  faces_at: Int = 0,
+  explosions: Int = 0,
+  kept: Int = 0,
+}
+
+fn Draft.rerolls_forever(self) -> Bool {
+  if @rules.get('r') != "rr" { return false }
+  for face in 1..=@sides {
+    if not @faces.any(range => range.low <= face <= range.high) { return false }
+  }
+
+  true
+}
+
+fn Draft.term(self) -> Term {
+  if @sides == 0 {
+    return Term { is_subtracted: @is_subtracted, operand: :number(@count) }
+  }
+
+  var die = Die { sides: @sides, explosions: @explosions }
+  if @rules.get('r') == "ro" { die.reroll = :once(Faces(@faces)) }
+  if @rules.get('r') == "rr" { die.reroll = :repeatedly(Faces(@faces)) }
+  end: End = if @rules.get('k') == "kh" { :highest } else { :lowest }
+  keep: Keep? = if @kept > 0 { Keep { end, count: @kept } } else { none }
+  Term { is_subtracted: @is_subtracted, operand: :pool(Pool { count: @count, die, keep }) }
+}
+
+pub fn read_expression(text: Str) -> Reading {
+  all = tokens(text)
+  var terms = List<Term>(), draft = Draft {}, place = Place.start
+  for index, token in all {
+    continues_faces = token.kind == :comma or (token.kind == :dots and place == :low)
+    if place is :low | :high and not continues_faces and draft.rerolls_forever() {
+      return :mistake(draft.faces_at)
+    }
+
+    is_rule = token.kind is :reroll | :explode | :keep | :half_rule
+    if is_rule and next_place(place, :keep) is not none {
+      if draft.rules.has(token.text[0]) { return :mistake(token.at) }
+      if token.kind == :half_rule { return :mistake(token.at + 1) }
+      draft.rules[token.text[0]] = token.text
+    }
+
+    next = next_place(place, token.kind) else return :mistake(token.at)
+    number = if token.kind == :number {
+      token.text.to_int() else return :mistake(token.at)
+    } else {
+      1
+    }
+
+    if number == 0 and next != :count { return :mistake(token.at) }
+    if next is :low | :high and number > draft.sides { return :mistake(token.at) }
+
+    match next {
+      :sign => {
+        if place != :start { terms.push(draft.term()) }
+        draft = Draft { is_subtracted: token.text == "-" }
+      }
+      :count => draft.count = number
+      :dice => if draft.count == 0 { return :mistake(all[index - 1].at) }
+      :sides => draft.sides = number
+      :amount if place == :explode => draft.explosions = number
+      :amount if number > draft.count => return :mistake(token.at)
+      :amount => draft.kept = number
+      :low => {
+        if draft.faces.is_empty() { draft.faces_at = token.at }
+        draft.faces.push(FaceRange { low: number, high: number })
+      }
+      :high => {
+        range = draft.faces.pop() else panic("a range starts with its low face")
+        if number < range.low { return :mistake(all[index - 2].at) }
+        draft.faces.push(FaceRange { low: range.low, high: number })
+      }
+      :start | :explode | :keep | :before_face | :dots => {}
+    }
+
+    place = next
+  }
+
+  :terms(terms)
+}
