@@ -1,0 +1,106 @@
+#!/usr/bin/env python3
+# Compares the built program, $PROGRAM, with a model on sums of pools that are too large for
+# src/model.tests: up to 20 dice of up to 20 sides. The model rolls one die at a time, and holds on to
+# the best hand so far.
+import os
+import random
+import subprocess
+from collections import Counter
+from fractions import Fraction
+from math import comb, lcm
+
+MAX_HANDS = 500
+rng = random.Random(1)
+
+
+def die_weights(sides, reroll, faces, explosions):
+    """Returns each value's chance, scaled to a whole number since those multiply faster."""
+
+    def exploded(face, left):
+        if face < sides or left == 0:
+            return {face: Fraction(1)}
+        chances = Counter()
+        for extra in range(1, sides + 1):
+            for value, chance in exploded(extra, left - 1).items():
+                chances[face + value] += chance / sides
+        return chances
+
+    every_face = range(1, sides + 1)
+    second_rolls = [face for face in every_face if reroll == "ro" or face not in faces]
+    chances = Counter()
+    for first in every_face:
+        settled = second_rolls if first in faces else [first]
+        for face in settled:
+            for value, chance in exploded(face, explosions).items():
+                chances[value] += chance / sides / len(settled)
+    scale = lcm(*(chance.denominator for chance in chances.values()))
+    return {value: int(chance * scale) for value, chance in chances.items()}
+
+
+def combine(left, right, join):
+    weights = Counter()
+    for a, weight_of_a in left.items():
+        for b, weight_of_b in right.items():
+            weights[join(a, b)] += weight_of_a * weight_of_b
+    return weights
+
+
+def pool_weights(die, count, keep, kept):
+    def add_die(hand, value):
+        if keep is None:
+            return (sum(hand) + value,)
+        return tuple(sorted(hand + (value,), reverse=keep == "kh")[:kept])
+
+    hands = {(): 1}
+    for _ in range(count):
+        hands = combine(hands, die, add_die)
+    return combine(hands, {0: 1}, lambda hand, _: sum(hand))
+
+
+def random_pool():
+    """Returns a pool's text, and the weight of each of its totals."""
+    count, sides = rng.randint(1, 20), rng.choice([1, 2, 3, 4, 5, 6, 6, 7, 8, 10, 12, 20])
+    reroll, keep = rng.choice([None, "ro", "rr"]), rng.choice([None, "kh", "kl"])
+    explosions = rng.choice([0, 0, 0, 1, 2, 4])
+
+    faces, listed = set(), []
+    for _ in range(3 if reroll else 0):
+        low = rng.randint(1, sides)
+        high = min(low + rng.randint(0, 3), sides)
+        more = faces | set(range(low, high + 1))
+        if reroll == "ro" or len(more) < sides:
+            faces = more
+            listed.append(f"{low}..{high}" if high > low else f"{low}")
+
+    die = die_weights(sides, reroll, faces, explosions)
+    kept = rng.randint(1, count)
+    while comb(len(die) + kept - 1, kept) > MAX_HANDS:
+        kept -= 1
+
+    rules = [
+        reroll + ",".join(listed) if listed else "",
+        f"e{explosions}" if explosions else "",
+        f"{keep}{kept}" if keep else "",
+    ]
+    rng.shuffle(rules)
+    return f"{count}d{sides}" + "".join(rules), pool_weights(die, count, keep, kept)
+
+
+for _ in range(100):
+    bonus = rng.randint(-50, 50)
+    expression, weights = f"{bonus}", {bonus: 1}
+    for _ in range(rng.randint(1, 4)):
+        text, pool = random_pool()
+        sign = rng.choice([1, -1])
+        expression += (" + " if sign > 0 else " - ") + text
+        weights = combine(weights, pool, lambda total, value: total + sign * value)
+
+    whole = sum(weights.values())
+    expected = {total: Fraction(weight, whole) for total, weight in weights.items()}
+
+    command = [os.environ["PROGRAM"], expression, "--max-states", "50000000"]
+    _, *rows, last = subprocess.check_output(command, text=True, timeout=120).splitlines()
+    wanted = [[f"{total}", f"{chance}"] for total, chance in sorted(expected.items())]
+    assert [row.split() for row in rows] == wanted, expression
+    average = sum(total * chance for total, chance in expected.items())
+    assert last.split()[1] == f"{average}", expression
