@@ -1,14 +1,39 @@
 // A set of a die's faces. It's kept as ranges, since it's built before the state limit is checked,
 // and a die may have more faces than would fit in memory.
+part proofs/faces
 
 pub data FaceRange { low: Int, high: Int } where 1 <= low <= high
 
 // The ranges are in order, and don't overlap.
 pub type Faces { pub readonly ranges: List<FaceRange> }
+  claim are_apart(@ranges)
+
+spec fn are_apart(ranges: [FaceRange]) -> Bool {
+  every later in 0..ranges.size {
+    every earlier in 0..later { ranges[earlier].high < ranges[later].low }
+  }
+}
+
+pub spec fn covers(ranges: [FaceRange], face: Int) -> Bool {
+  any range in ranges { range.low <= face <= range.high }
+}
+
+pub spec fn Faces.has(self, face: Int) -> Bool { covers(@ranges, face) }
 
 pub fn Faces.new(listed: [FaceRange]) -> Faces {
+  // It has the faces that were listed, and no others.
+  claim every face: Int { result.has(face) == covers(listed, face) }
+
   var ranges = List<FaceRange>(), highest = 0
-  for range in listed.sorted_by(each => each.low) {
+  sorted = listed.sorted_by(each => each.low)
+  for at, range in sorted {
+    invariant are_apart(ranges) and highest >= 0
+    invariant every each in ranges { each.high <= highest }
+    invariant every face: Int { covers(ranges, face) == covers(sorted[..at], face) }
+    invariant every later in at..sorted.size {
+      every face in sorted[later].low..=highest { covers(ranges, face) }
+    }
+
     if range.high <= highest { continue }
     ranges.push(FaceRange { low: max(range.low, highest + 1), high: range.high })
     highest = range.high
@@ -17,7 +42,21 @@ pub fn Faces.new(listed: [FaceRange]) -> Faces {
   Faces { ranges }
 }
 
-pub fn Faces.count(self) -> Int { @ranges.sum(range => range.high - range.low + 1) }
+pub fn Faces.count(self) -> Int {
+  // On any die that has all of these faces, each of them counts once.
+  claim every sides: Int {
+    if every range in @ranges { range.high <= sides } { result == faces_covered(@ranges, sides) }
+  } by {
+    ranges_count_each_face_once(@ranges, sides)
+  }
+
+  @ranges.sum(range => range.high - range.low + 1)
+}
+
+// How many of the faces from 1 to `sides` are in one of the ranges.
+pub spec fn faces_covered(ranges: [FaceRange], sides: Int) -> Int {
+  range_list(1, sides + 1).count(face => covers(ranges, face))
+}
 
 test "a face that's listed twice counts once" {
   listed = [(7, 9), (1, 4), (2, 3), (4, 5), (8, 8)]
