@@ -6,8 +6,16 @@ pub type Positive = Int where it >= 1
 // A die that first shows one of the faces is rolled again, once or until it shows another face.
 pub type Reroll = once(Faces) | repeatedly(Faces)
 
+fn Reroll.faces(self) -> read Faces {
+  match self {
+    :once(faces) | :repeatedly(faces) => faces
+  }
+}
+
 // `explosions` is the most extra rolls that the die may get for showing its top face.
-pub data Die { sides: Positive, reroll: Reroll? = none, explosions: Int = 0 } where explosions >= 0
+pub data Die { sides: Positive, reroll: Reroll? = none, explosions: Int = 0 }
+  where explosions >= 0
+    and (reroll is not some(rule) or rule.faces().ranges.all(range => range.high <= sides))
 
 pub type End = highest | lowest
 pub data Keep { end: End, count: Positive }

@@ -1,0 +1,137 @@
+part of die
+
+// The ways for a face to come up when the `rerolled` faces are rerolled once.
+proof fn settles_after_one_reroll(die: Die, rerolled: Faces, face: Int) {
+  require die.reroll == :once(rerolled), 1 <= face <= die.sides
+  claim ways_to_settle(die, face)
+    == faces_covered(rerolled.ranges, die.sides) + if rerolled.has(face) { 0 } else { die.sides }
+
+  pairs_that_settle(rerolled, die.sides, die.sides, face)
+}
+
+// The same, for just the first rolls up to `last`.
+proof fn pairs_that_settle(rerolled: Faces, sides: Int, last: Int, face: Int) {
+  require 1 <= face <= sides, last >= 0
+  decreases last
+  claim faces_of(last).sum(first => {
+    faces_of(sides).count(second => face == if rerolled.has(first) { second } else { first })
+  })
+    == faces_covered(rerolled.ranges, last)
+      + if rerolled.has(face) or face > last { 0 } else { sides }
+
+  if last == 0 { return }
+  pairs_that_settle(rerolled, sides, last - 1, face)
+  second_rolls_that_settle(rerolled, sides, last, face)
+}
+
+proof fn second_rolls_that_settle(rerolled: Faces, sides: Int, first: Int, face: Int) {
+  require sides >= 0
+  decreases sides
+  claim faces_of(sides).count(second => face == if rerolled.has(first) { second } else { first })
+    == if rerolled.has(first) {
+      if 1 <= face <= sides { 1 } else { 0 }
+    } else if face == first {
+      sides
+    } else {
+      0
+    }
+
+  if sides > 0 { second_rolls_that_settle(rerolled, sides - 1, first, face) }
+}
+
+proof fn lower_face_stays(sides: Int, face: Int, extra: Int, value: Int) {
+  require face != sides
+  decreases extra
+  claim ways_to_explode(sides, face, extra, value)
+    == if face == value { big.power(sides, extra) } else { 0 }
+
+  if extra > 0 { lower_face_stays(sides, face, extra - 1, value) }
+}
+
+// Of the faces up to `last`, which is below the top, only `value` itself ends as `value`.
+proof fn lower_faces_stay(sides: Int, last: Int, extra: Int, value: Int) {
+  require 0 <= last < sides
+  decreases last
+  claim faces_of(last).sum(face => ways_to_explode(sides, face, extra, value))
+    == if 1 <= value <= last { big.power(sides, extra) } else { 0 }
+
+  if last == 0 { return }
+  lower_faces_stay(sides, last - 1, extra, value)
+  lower_face_stays(sides, last, extra, value)
+}
+
+proof fn top_face_explodes(sides: Int, extra: Int, value: Int) {
+  require sides >= 1, extra >= 1
+  claim ways_to_explode(sides, sides, extra, value)
+    == ways_to_explode(sides, sides, extra - 1, value - sides)
+      + if sides < value < 2 * sides { big.power(sides, extra - 1) } else { 0 }
+
+  lower_faces_stay(sides, sides - 1, extra - 1, value - sides)
+}
+
+proof fn top_face_range(sides: Int, extra: Int, value: Int) {
+  require sides >= 1, extra >= 0
+  decreases extra
+  claim if value < sides or value >= sides * (extra + 1) {
+    ways_to_explode(sides, sides, extra, value) == if value == sides * (extra + 1) { 1 } else { 0 }
+  }
+
+  if extra == 0 { return }
+  top_face_explodes(sides, extra, value)
+  top_face_range(sides, extra - 1, value - sides)
+}
+
+// The top face ends as `value` when the last of `used` extra rolls is below the top.
+proof fn top_face_stops(sides: Int, extra: Int, used: Int, value: Int) {
+  require sides >= 1, 1 <= used <= extra, sides * used <= value < sides * (used + 1)
+  decreases used
+  claim ways_to_explode(sides, sides, extra, value)
+    == if value == sides * used { 0 } else { big.power(sides, extra - used) }
+
+  top_face_explodes(sides, extra, value)
+  if used == 1 {
+    top_face_range(sides, extra - 1, value - sides)
+  } else {
+    top_face_stops(sides, extra - 1, used - 1, value - sides)
+  }
+}
+
+// The ways to end as `value` from a lower face, and from the top one.
+spec fn exploded(settled: [Nat], explosions: Int, value: Int) -> Int {
+  sides = settled.size
+  ways_at(settled, sides - 1) * ways_to_explode(sides, sides, explosions, value)
+    + if value < sides { ways_at(settled, value - 1) * big.power(sides, explosions) } else { 0 }
+}
+
+proof fn settled_lower_faces_stay(die: Die, last: Int, value: Int) {
+  require 0 <= last < die.sides
+  decreases last
+  claim faces_of(last).sum(face => {
+    ways_to_settle(die, face) * ways_to_explode(die.sides, face, die.explosions, value)
+  })
+    == if 1 <= value <= last {
+      ways_to_settle(die, value) * big.power(die.sides, die.explosions)
+    } else {
+      0
+    }
+
+  if last == 0 { return }
+  settled_lower_faces_stay(die, last - 1, value)
+  lower_face_stays(die.sides, last, die.explosions, value)
+}
+
+proof fn die_is_exploded(die: Die, settled: [Nat], value: Int) {
+  require settled.size == die.sides
+  require every at, ways in settled { ways.value() == ways_to_settle(die, at + 1) }
+  claim die_ways(die, value) == exploded(settled, die.explosions, value)
+
+  settled_lower_faces_stay(die, die.sides - 1, value)
+}
+
+// So a pool loses no roll by trying only the values from 1 to `top_value`.
+pub proof fn no_value_is_out_of_range(die: Die, value: Int) {
+  claim if value < 1 or value > top_value(die) { die_ways(die, value) == 0 }
+
+  settled_lower_faces_stay(die, die.sides - 1, value)
+  top_face_range(die.sides, die.explosions, value)
+}
