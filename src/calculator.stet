@@ -1,11 +1,14 @@
 // Works out the odds of a whole expression, or refuses one that needs too many states.
-import big { Integer }
+part proofs/calculator
+
+import big { Integer, Nat }
 import ./die { tally_die }
 import ./expression { Pool, Term }
 import ./keep { keep_highest, keep_lowest }
+import ./meaning { die_ways, pool_ways, top_value, ways_to_finish }
 import ./odds { Odds }
 import ./states { Needs }
-import ./tally { Meter, Tally }
+import ./tally { Meter, Tally, Whole, picks_making, ways_at }
 
 // Within this, no list that the counting makes is longer than a list can be.
 const highest_limit = 100_000_000_000_000
@@ -67,9 +70,27 @@ fn tally_terms(terms: [Term], edit meter: Meter) -> Tally {
 
 // Keeping comes last, so it compares the dice by their values after rerolls and explosions.
 fn tally_pool(pool: Pool, edit meter: Meter) -> Tally {
+  claim if pool.keep is none {
+    every total: Whole {
+      result.ways_to_roll(total.value) == pool_ways(pool, total.value)
+    }
+  }
+
   die = tally_die(pool.die)
   meter.outcomes += die.ways.size
-  keep = pool.keep else return die.repeated(pool.count, edit meter)
+  keep = pool.keep else {
+    sum = die.repeated(pool.count, edit meter)
+    prove every total: Whole {
+      sum.ways_to_roll(total.value) == pool_ways(pool, total.value)
+    } by {
+      plain_pool_is_picks(pool, die.ways, [], pool.count, total.value)
+      prove ways_at(sum.ways, Whole { value: total.value - pool.count }.value)
+        == picks_making(die.ways, pool.count, total.value - pool.count)
+    }
+
+    return sum
+  }
+
   match keep.end {
     :highest => keep_highest(die, pool.count, keep.count, edit meter)
     :lowest => keep_lowest(die, pool.count, keep.count, edit meter)

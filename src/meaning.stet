@@ -1,7 +1,7 @@
 // What an expression means: the rules in README.md, as counts of equally likely ways for the dice
 // to fall. These definitions try every face of every roll, and only claims use them. The counting
 // code is proved to agree with them, so they mustn't call it.
-import ./expression { Die }
+import ./expression { Die, End, Keep, Pool }
 
 pub spec fn faces_of(sides: Int) -> List<Int> { range_list(1, sides + 1) }
 
@@ -45,3 +45,57 @@ pub spec fn die_ways(die: Die, value: Int) -> Int {
 
 // No die is worth more than this, or less than 1.
 pub spec fn top_value(die: Die) -> Int { die.sides * (die.explosions + 1) }
+
+pub spec fn beats(value: Int, other: Int, end: End) -> Bool {
+  match end {
+    :highest => value > other
+    :lowest => value < other
+  }
+}
+
+pub spec fn is_ranked(hand: [Int], end: End) -> Bool {
+  every later in 0..hand.size {
+    every earlier in 0..later { not beats(hand[later], hand[earlier], end) }
+  }
+}
+
+// Puts a die into a hand, after those that beat it.
+pub spec fn inserted(hand: [Int], value: Int, end: End) -> [Int] {
+  claim result.size == hand.size + 1 and is_permutation(result, hand + [value])
+  claim if is_ranked(hand, end) { is_ranked(result, end) }
+
+  if hand.size == 0 or not beats(hand[0], value, end) { return [value] + hand }
+  [hand[0]] + inserted(hand[1..], value, end)
+}
+
+// The same dice, starting with those that a keep rule prefers.
+pub spec fn ranked(hand: [Int], end: End) -> [Int] {
+  claim result.size == hand.size and is_permutation(result, hand) and is_ranked(result, end)
+
+  last = hand.last() else return []
+  inserted(ranked(hand[..hand.size - 1], end), last, end)
+}
+
+pub spec fn sum_of_first(hand: [Int], count: Int) -> Int {
+  hand[..max(min(count, hand.size), 0)].sum()
+}
+
+// What a pool's dice add up to. Keeping comes last, so it sees each die's final value.
+pub spec fn total_of(hand: [Int], keep: Keep?) -> Int {
+  if keep is some(rule) { sum_of_first(ranked(hand, rule.end), rule.count) } else { hand.sum() }
+}
+
+// The ways for a pool to come to `total`, once it has rolled `hand` and has `left` dice to go.
+pub spec fn ways_to_finish(pool: Pool, hand: [Int], left: Int, total: Int) -> Int {
+  decreases left
+
+  if left <= 0 {
+    return if total_of(hand, pool.keep) == total { 1 } else { 0 }
+  }
+
+  range_list(1, top_value(pool.die) + 1).sum(value => {
+    die_ways(pool.die, value) * ways_to_finish(pool, hand + [value], left - 1, total)
+  })
+}
+
+pub spec fn pool_ways(pool: Pool, total: Int) -> Int { ways_to_finish(pool, [], pool.count, total) }

@@ -1,16 +1,12 @@
 // Turns a count of ways into probabilities and an average, and lays them out for printing.
 import big { Integer, Nat }
 import ./fraction { Fraction }
-import ./tally { Tally, add_up, sum_of, ways_at }
+import ./tally { Tally, add_up, sum_of }
 
 pub data Chance { total: Integer, probability: Fraction }
 
 // `chances` has the possible totals, from the lowest to the highest.
 pub data Odds { chances: List<Chance>, average: Fraction }
-
-spec fn ways_to_roll(tally: Tally, total: Int) -> Int {
-  ways_at(tally.ways, total - tally.lowest.value())
-}
 
 // The sum of the totals of all the rolls.
 spec fn sum_of_totals(lowest: Int, ways: [Nat]) -> Int {
@@ -29,8 +25,8 @@ pub fn Odds.of(tally: Tally) -> Odds {
 
   // Each probability is its total's share of the ways, and isn't zero.
   claim every chance in result.chances {
-    ways_to_roll(tally, chance.total.value()) > 0
-      and chance.probability.equals(ways_to_roll(tally, chance.total.value()), all)
+    tally.ways_to_roll(chance.total.value()) > 0
+      and chance.probability.equals(tally.ways_to_roll(chance.total.value()), all)
   }
 
   // No total is listed twice, and no possible total is left out.

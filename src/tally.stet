@@ -1,5 +1,7 @@
 // Counts the ways to roll each total. Every way is equally likely, so a total's chance is its share
 // of all the ways, and the counting needs only whole numbers.
+part proofs/tally
+
 import big { Integer, Nat }
 
 // `ways[i]` is the number of ways to roll `lowest + i`. It's zero for a total that can't be rolled.
@@ -20,6 +22,23 @@ pub spec fn pairs_making(first: [Nat], second: [Nat], at: Int) -> Int {
   if second.size == 0 { return 0 }
   last = second.size - 1
   pairs_making(first, second[..last], at) + ways_at(first, at - last) * second[last].value()
+}
+
+// A whole number of any size. In a claim, `every n: Int` would stop at 64 bits.
+pub spec data Whole { value: Int }
+
+pub spec fn Tally.ways_to_roll(self, total: Int) -> Int { ways_at(@ways, total - @lowest.value()) }
+
+// The number of ways to pick `count` rolls, one after another, whose indexes add up to `at`.
+pub spec fn picks_making(ways: [Nat], count: Int, at: Int) -> Int {
+  decreases count
+
+  if count <= 0 {
+    return if at == 0 { 1 } else { 0 }
+  }
+
+  range_list(0, ways.size)
+    .sum(index => ways_at(ways, index) * picks_making(ways, count - 1, at - index))
 }
 
 // A total that involves no dice.
@@ -81,13 +100,31 @@ pub fn Tally.plus(self, other: Tally, edit meter: Meter) -> Tally {
 // The sum of `count` independent rolls.
 pub fn Tally.repeated(self, count: Int, edit meter: Meter) -> Tally {
   require count >= 0
+  claim result.lowest.value() == count * @lowest.value()
+  claim result.ways.size == count * (@ways.size - 1) + 1
+  claim every at: Whole {
+    ways_at(result.ways, at.value) == picks_making(@ways, count, at.value)
+  }
+
   claim sum_of(result.ways) == big.power(sum_of(@ways), count)
 
   var sum = Tally.certain(Integer.from_int(0))
   for done in 0..count {
     invariant sum_of(sum.ways) == big.power(sum_of(@ways), done)
+    invariant sum.lowest.value() == done * @lowest.value()
+    invariant sum.ways.size == done * (@ways.size - 1) + 1
+    invariant every at: Whole {
+      ways_at(sum.ways, at.value) == picks_making(@ways, done, at.value)
+    }
 
+    spec before = sum.ways
     sum = sum.plus(self, edit meter)
+    prove every at: Whole {
+      ways_at(sum.ways, at.value) == picks_making(@ways, done + 1, at.value)
+    } by {
+      no_pairs_outside(before, @ways, at.value)
+      one_more_pick(before, @ways, done, @ways.size, at.value)
+    }
   }
 
   sum
