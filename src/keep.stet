@@ -4,9 +4,34 @@
 // each one. The first dice to be placed are the ones that are kept, so a partial outcome is just
 // how many dice are placed and their total. Once enough are placed, the rest may show anything
 // higher.
+part proofs/keep_step
+
 import big { Nat }
 import ./fraction { divide_exactly }
-import ./tally { Meter, Tally, add_up, extend_into, sum_of }
+import ./meaning { inserted, sum_of_first }
+import ./tally { Meter, Tally, add_up, extend_into, sum_of, ways_at }
+
+// The number of ways for `left` more dice to join a ranked `hand`, so that its lowest `kept` add up
+// to `at`. Here a die shows an index of `ways`, from `least` up.
+pub spec fn hands_making(
+  ways: [Nat],
+  least: Int,
+  hand: [Int],
+  left: Int,
+  kept: Int,
+  at: Int,
+) -> Int {
+  decreases left
+
+  if left <= 0 {
+    return if sum_of_first(hand, kept) == at { 1 } else { 0 }
+  }
+
+  range_list(least, ways.size).sum(index => {
+    ways_at(ways, index)
+      * hands_making(ways, least, inserted(hand, index, :lowest), left - 1, kept, at)
+  })
+}
 
 // The sum of the highest `kept` of `count` dice.
 pub fn keep_highest(die: Tally, count: Int, kept: Int, edit meter: Meter) -> Tally {
@@ -59,10 +84,27 @@ type Step { exactly: List<Nat>, enough: Nat }
 
 // One die has `ways` to show the value, and `higher` ways to show something above it.
 fn Step.new(unplaced: Int, needed: Int, ways: Nat, higher: Nat) -> Step {
+  require 0 <= needed <= unplaced
+  claim result.exactly.size == needed
+  claim every showing, count in result.exactly {
+    count.value() == ways_for_exactly(ways.value(), unplaced, showing)
+  }
+
+  claim result.enough.value() == ways_for_enough(ways.value(), higher.value(), unplaced, 0, needed)
+
   // Far more dice may be dropped than kept, so `enough` is found by taking away the other cases.
   var exactly = List<Nat>(), enough = ways.add(higher).pow(unplaced)
   var choices = Nat.from_u64(1)  // This is the number of ways to choose which dice show the value.
   for showing in 0..needed {
+    invariant exactly.size == showing and choices.value() == binomial(unplaced, showing)
+    invariant every at in 0..showing {
+      exactly[at].value() == ways_for_exactly(ways.value(), unplaced, at)
+    }
+
+    invariant enough.value() == ways_for_enough(ways.value(), higher.value(), unplaced, 0, showing)
+
+    proof exactly_by_formula(ways.value(), unplaced, showing)
+    proof next_binomial(unplaced, showing)
     exactly.push(choices.mul(ways.pow(showing)))
     too_few = exactly[showing].mul(higher.pow(unplaced - showing))
     enough = enough.checked_sub(too_few) else panic("the cases don't overlap")
