@@ -4,12 +4,12 @@
 // each one. The first dice to be placed are the ones that are kept, so a partial outcome is just
 // how many dice are placed and their total. Once enough are placed, the rest may show anything
 // higher.
-part proofs/keep_step
+part proofs/keep_rows, proofs/keep_step
 
 import big { Nat }
 import ./fraction { divide_exactly }
 import ./meaning { inserted, sum_of_first }
-import ./tally { Meter, Tally, add_up, extend_into, sum_of, ways_at }
+import ./tally { Meter, Tally, Whole, add_up, extend_into, sum_of, ways_at }
 
 // The number of ways for `left` more dice to join a ranked `hand`, so that its lowest `kept` add up
 // to `at`. Here a die shows an index of `ways`, from `least` up.
@@ -37,6 +37,14 @@ pub spec fn hands_making(
 pub fn keep_highest(die: Tally, count: Int, kept: Int, edit meter: Meter) -> Tally {
   require 1 <= kept <= count
   claim sum_of(result.ways) == big.power(sum_of(die.ways), count)
+  claim result.ways.size == kept * (die.ways.size - 1) + 1
+
+  // With the values in reverse order, the highest dice are the lowest.
+  spec highest = kept * (die.lowest.value() + die.ways.size - 1)
+  claim every below: Whole {
+    result.ways_to_roll(highest - below.value)
+      == hands_making(die.ways.reversed(), 0, [], count, kept, below.value)
+  }
 
   keep_lowest(die.negated(), count, kept, edit meter).negated()
 }
@@ -44,6 +52,11 @@ pub fn keep_highest(die: Tally, count: Int, kept: Int, edit meter: Meter) -> Tal
 // The sum of the lowest `kept` of `count` dice.
 pub fn keep_lowest(die: Tally, count: Int, kept: Int, edit meter: Meter) -> Tally {
   require 1 <= kept <= count
+  claim result.lowest.value() == kept * die.lowest.value()
+  claim result.ways.size == kept * (die.ways.size - 1) + 1
+  claim every at: Whole {
+    ways_at(result.ways, at.value) == hands_making(die.ways, 0, [], count, kept, at.value)
+  }
 
   // No roll is lost or counted twice. This is checked below, on every call.
   claim sum_of(result.ways) == big.power(sum_of(die.ways), count)
@@ -54,25 +67,58 @@ pub fn keep_lowest(die: Tally, count: Int, kept: Int, edit meter: Meter) -> Tall
   var finished = List.filled(kept * (die.ways.size - 1) + 1, Nat.zero())
   var higher = add_up(die.ways)
 
+  spec problem = Problem { ways: die.ways, count, kept }
+  proof problem.starts(Progress { finished, rows: partial })
+  prove every at in 0..=die.ways.size { ways_from(die.ways, at) == sum_of(die.ways[at..]) }
   for value, ways in die.ways {
+    invariant partial.size == kept and higher.value() == ways_from(die.ways, value)
+    invariant problem.misses_nothing(Progress { finished, rows: partial }, value, kept)
+
     higher = higher.checked_sub(ways) else panic("a sum includes each of its parts")
 
     // Outcomes only move to later rows, so going backward doesn't place a value twice.
     for placed in reverse 0..kept {
+      invariant partial.size == kept
+      invariant problem.misses_nothing(Progress { finished, rows: partial }, value, placed)
+
+      spec with_row = Progress { finished, rows: partial }
       var row = replace(edit partial[placed], [])
       row.grow_to(placed * value + 1, Nat.zero())
       needed = kept - placed
       step = Step(count - placed, needed, ways, higher)
       extend_into(edit finished, row, needed * value, step.enough, edit meter)
+      proof problem.takes_row(with_row, Progress { finished, rows: partial }, row, placed, value)
       for showing in 1..needed {
+        invariant partial.size == kept and partial[placed].size == 0
+        invariant problem.misses_row(
+          Progress { finished, rows: partial },
+          row,
+          placed,
+          value,
+          showing,
+        )
+
+        spec before = Progress { finished, rows: partial }
         edit target = partial[placed + showing]
         extend_into(edit target, row, showing * value, step.exactly[showing], edit meter)
+        proof problem.sends_row(
+          before,
+          Progress { finished, rows: partial },
+          row,
+          placed,
+          value,
+          showing,
+        )
       }
 
+      proof problem.puts_row_back(Progress { finished, rows: partial }, row, placed, value)
       partial[placed] = row  // These are the outcomes in which no die shows the value.
     }
+
+    proof problem.moves_to_next_value(Progress { finished, rows: partial }, value)
   }
 
+  proof problem.ends(Progress { finished, rows: partial })
   if add_up(finished).compare(add_up(die.ways).pow(count)) != 0 { panic("a roll was miscounted") }
   Tally { lowest: die.lowest.mul_int(kept), ways: finished }
 }

@@ -349,14 +349,7 @@ proof fn fewer_with_none_free(ways: [Nat], least: Int, above: Int, kept: Int, at
 }
 
 // Either too few dice show the least value, or enough do to fill the hand with it.
-pub proof fn splits_by_least_value(
-  ways: [Nat],
-  least: Int,
-  free: Int,
-  above: Int,
-  kept: Int,
-  at: Int,
-) {
+proof fn splits_by_least_value(ways: [Nat], least: Int, free: Int, above: Int, kept: Int, at: Int) {
   require least < ways.size, free >= 0, above >= 0, kept >= 0
   decreases free
 
