@@ -3,9 +3,9 @@ part proofs/calculator
 
 import big { Integer, Nat }
 import ./die { tally_die }
-import ./expression { Pool, Term }
-import ./keep { keep_highest, keep_lowest }
-import ./meaning { die_ways, pool_ways, top_value, ways_to_finish }
+import ./expression { Die, End, Keep, Pool, Term }
+import ./keep { hands_making, keep_highest, keep_lowest }
+import ./meaning { die_ways, inserted, pool_ways, ranked, top_value, ways_to_finish }
 import ./odds { Odds }
 import ./states { Needs }
 import ./tally { Meter, Tally, Whole, picks_making, ways_at }
@@ -70,29 +70,23 @@ fn tally_terms(terms: [Term], edit meter: Meter) -> Tally {
 
 // Keeping comes last, so it compares the dice by their values after rerolls and explosions.
 fn tally_pool(pool: Pool, edit meter: Meter) -> Tally {
-  claim if pool.keep is none {
-    every total: Whole {
-      result.ways_to_roll(total.value) == pool_ways(pool, total.value)
-    }
+  claim every total: Whole {
+    result.ways_to_roll(total.value) == pool_ways(pool, total.value)
   }
 
   die = tally_die(pool.die)
   meter.outcomes += die.ways.size
-  keep = pool.keep else {
-    sum = die.repeated(pool.count, edit meter)
-    prove every total: Whole {
-      sum.ways_to_roll(total.value) == pool_ways(pool, total.value)
-    } by {
-      plain_pool_is_picks(pool, die.ways, [], pool.count, total.value)
-      prove ways_at(sum.ways, Whole { value: total.value - pool.count }.value)
-        == picks_making(die.ways, pool.count, total.value - pool.count)
-    }
-
-    return sum
+  sum = match pool.keep {
+    none => die.repeated(pool.count, edit meter)
+    some(Keep { end: :highest, count }) => keep_highest(die, pool.count, count, edit meter)
+    some(Keep { end: :lowest, count }) => keep_lowest(die, pool.count, count, edit meter)
   }
 
-  match keep.end {
-    :highest => keep_highest(die, pool.count, keep.count, edit meter)
-    :lowest => keep_lowest(die, pool.count, keep.count, edit meter)
+  prove every total: Whole {
+    sum.ways_to_roll(total.value) == pool_ways(pool, total.value)
+  } by {
+    counted_as_meant(sum, pool, die.ways, total.value)
   }
+
+  sum
 }

@@ -21,6 +21,7 @@ pub type End = highest | lowest
 pub data Keep { end: End, count: Positive }
 
 pub data Pool { count: Positive, die: Die, keep: Keep? = none }
+  where keep is not some(rule) or rule.count <= count
 
 pub type Operand = number(Int) | pool(Pool)
 pub data Term { is_subtracted: Bool, operand: Operand }
