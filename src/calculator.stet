@@ -1,14 +1,19 @@
 // Works out the odds of a whole expression, or refuses one that needs too many states.
-part proofs/calculator
+part proofs/pool, proofs/terms
 
 import big { Integer, Nat }
 import ./die { tally_die }
 import ./expression { Die, End, Keep, Pool, Term }
 import ./keep { hands_making, keep_highest, keep_lowest }
-import ./meaning { die_ways, inserted, pool_ways, ranked, top_value, ways_to_finish }
-import ./odds { Odds }
+import ./meaning {
+  all_die_ways, all_ways, die_ways, inserted, pool_ways, ranked, signed, top_value, ways_to_finish,
+  ways_to_total,
+}
+import ./odds { Odds, weighted_totals }
 import ./states { Needs }
-import ./tally { Meter, Tally, Whole, picks_making, ways_at }
+import ./tally {
+  Meter, Tally, Whole, no_pairs_outside, pairs_making, picks_making, sum_of, ways_at,
+}
 
 // Within this, no list that the counting makes is longer than a list can be.
 const highest_limit = 100_000_000_000_000
@@ -23,13 +28,48 @@ pub fn calculate(terms: [Term], limit: StateLimit) -> Odds {
   // A refusal is prompt, because it comes before any counting.
   claim if is_too_large { tally_terms never called }
 
+  // Each probability is the share of the ways for the dice to fall that give its total.
+  spec all = all_ways(terms)
+  claim if succeeds {
+    every chance in result.chances {
+      chance.probability.equals(ways_to_total(terms, chance.total.value()), all)
+    }
+  }
+
+  // The totals that can be rolled are listed, each once and in order, and no others are.
+  claim if succeeds {
+    every total: Whole {
+      result.lists(total.value) == (ways_to_total(terms, total.value) > 0)
+    }
+  }
+
+  claim if succeeds { result.is_in_order() }
+
+  // The probabilities add up to one, and the average is the sum of each total times its
+  // probability.
+  claim if succeeds {
+    all > 0 and result.chances.sum(chance => chance.numerator_over(all)) == all
+  }
+
+  claim if succeeds {
+    result.average.equals(weighted_totals(result.chances, all), all)
+  }
+
   needs = Needs.of(terms)
   if needs.states().compare(Integer.from_int(limit)) > 0 { fail TooLarge { needs, limit } }
 
   var meter = Meter {}
   tally = tally_terms(terms, edit meter)
   if needs.outcomes.to_int() != meter.outcomes { panic("the forecast of states was wrong") }
-  Odds.of(tally)
+  odds = Odds.of(tally)
+  prove every chance in odds.chances {
+    tally.ways_to_roll(chance.total.value()) == ways_to_total(terms, chance.total.value())
+  } by {
+    total = Whole { value: chance.total.value() }
+    prove tally.ways_to_roll(total.value) == ways_to_total(terms, total.value)
+  }
+
+  odds
 }
 
 pub fn TooLarge.explanation(self) -> Text {
@@ -55,14 +95,27 @@ pub fn TooLarge.explanation(self) -> Text {
 fn with_commas(number: Integer) -> Text { number.decimal().with_commas() }
 
 fn tally_terms(terms: [Term], edit meter: Meter) -> Tally {
+  claim counts_terms(result, terms) and sum_of(result.ways) == all_ways(terms)
+
   var sum = Tally.certain(Integer.from_int(0))
-  for term in terms {
+  for done, term in terms {
+    invariant counts_terms(sum, terms[..done]) and sum_of(sum.ways) == all_ways(terms[..done])
+
     operand = match term.operand {
       :number(number) => Tally.certain(Integer.from_int(number))
       :pool(pool) => tally_pool(pool, edit meter)
     }
 
+    spec before = sum
+    spec tally = operand
     sum = sum.plus(if term.is_subtracted { operand.negated() } else { operand }, edit meter)
+    prove every total: Whole {
+      sum.ways_to_roll(total.value) == ways_to_total(terms[..done] + [term], total.value)
+    } by {
+      adding_a_term(before, terms[..done], tally, term, total.value)
+      no_pairs_outside(before.ways, tally.ways, total.value - sum.lowest.value())
+      no_pairs_outside(before.ways, tally.ways.reversed(), total.value - sum.lowest.value())
+    }
   }
 
   sum
@@ -70,11 +123,11 @@ fn tally_terms(terms: [Term], edit meter: Meter) -> Tally {
 
 // Keeping comes last, so it compares the dice by their values after rerolls and explosions.
 fn tally_pool(pool: Pool, edit meter: Meter) -> Tally {
-  claim every total: Whole {
-    result.ways_to_roll(total.value) == pool_ways(pool, total.value)
-  }
+  claim counts_pool(result, pool)
+  claim sum_of(result.ways) == big.power(all_die_ways(pool.die), pool.count)
 
   die = tally_die(pool.die)
+  proof die_adds_up(die.ways, pool.die)
   meter.outcomes += die.ways.size
   sum = match pool.keep {
     none => die.repeated(pool.count, edit meter)

@@ -37,6 +37,7 @@ pub spec fn hands_making(
 pub fn keep_highest(die: Tally, count: Int, kept: Int, edit meter: Meter) -> Tally {
   require 1 <= kept <= count
   claim sum_of(result.ways) == big.power(sum_of(die.ways), count)
+  claim result.lowest.value() == kept * die.lowest.value()
   claim result.ways.size == kept * (die.ways.size - 1) + 1
 
   // With the values in reverse order, the highest dice are the lowest.

@@ -1,7 +1,8 @@
 // What an expression means: the rules in README.md, as counts of equally likely ways for the dice
 // to fall. These definitions try every face of every roll, and only claims use them. The counting
 // code is proved to agree with them, so they mustn't call it.
-import ./expression { Die, End, Keep, Pool }
+import big
+import ./expression { Die, End, Keep, Pool, Term }
 
 pub spec fn faces_of(sides: Int) -> List<Int> { range_list(1, sides + 1) }
 
@@ -99,3 +100,34 @@ pub spec fn ways_to_finish(pool: Pool, hand: [Int], left: Int, total: Int) -> In
 }
 
 pub spec fn pool_ways(pool: Pool, total: Int) -> Int { ways_to_finish(pool, [], pool.count, total) }
+
+// The ways for the terms to add up to `total`.
+pub spec fn ways_to_total(terms: [Term], total: Int) -> Int {
+  last = terms.last() else return if total == 0 { 1 } else { 0 }
+  earlier = terms[..terms.size - 1]
+  match last.operand {
+    :number(number) => ways_to_total(earlier, total - signed(last, number))
+    :pool(pool) => range_list(0, pool.count * top_value(pool.die) + 1).sum(value => {
+      pool_ways(pool, value) * ways_to_total(earlier, total - signed(last, value))
+    })
+  }
+}
+
+pub spec fn signed(term: Term, value: Int) -> Int {
+  if term.is_subtracted { -value } else { value }
+}
+
+pub spec fn all_die_ways(die: Die) -> Int {
+  range_list(1, top_value(die) + 1).sum(value => die_ways(die, value))
+}
+
+// The ways for all of the dice to fall, whatever their total.
+pub spec fn all_ways(terms: [Term]) -> Int {
+  last = terms.last() else return 1
+  earlier = all_ways(terms[..terms.size - 1])
+  if last.operand is :pool(pool) {
+    earlier * big.power(all_die_ways(pool.die), pool.count)
+  } else {
+    earlier
+  }
+}

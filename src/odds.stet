@@ -1,7 +1,7 @@
 // Turns a count of ways into probabilities and an average, and lays them out for printing.
 import big { Integer, Nat }
 import ./fraction { Fraction }
-import ./tally { Tally, add_up, sum_of }
+import ./tally { Tally, Whole, add_up, sum_of }
 
 pub data Chance { total: Integer, probability: Fraction }
 
@@ -16,8 +16,21 @@ spec fn sum_of_totals(lowest: Int, ways: [Nat]) -> Int {
 }
 
 // The numerator that the probability has when it's written over `denominator`.
-spec fn Chance.numerator_over(self, denominator: Int) -> Int {
+pub spec fn Chance.numerator_over(self, denominator: Int) -> Int {
   @probability.numerator.value() * denominator / @probability.denominator.value()
+}
+
+// The sum of each total times its probability, as a numerator over `denominator`.
+pub spec fn weighted_totals(chances: [Chance], denominator: Int) -> Int {
+  chances.sum(chance => chance.total.value() * chance.numerator_over(denominator))
+}
+
+pub spec fn Odds.lists(self, total: Int) -> Bool {
+  any chance in @chances { chance.total.value() == total }
+}
+
+pub spec fn Odds.is_in_order(self) -> Bool {
+  every i in 1..@chances.size { @chances[i - 1].total.value() < @chances[i].total.value() }
 }
 
 pub fn Odds.of(tally: Tally) -> Odds {
@@ -30,8 +43,9 @@ pub fn Odds.of(tally: Tally) -> Odds {
   }
 
   // No total is listed twice, and no possible total is left out.
-  claim every i in 1..result.chances.size {
-    result.chances[i - 1].total.value() < result.chances[i].total.value()
+  claim result.is_in_order()
+  claim every total: Whole {
+    result.lists(total.value) == (tally.ways_to_roll(total.value) > 0)
   }
 
   claim result.chances.size == tally.ways.count(ways => ways.value() > 0)
@@ -40,6 +54,7 @@ pub fn Odds.of(tally: Tally) -> Odds {
   claim all > 0 and result.chances.sum(chance => chance.numerator_over(all)) == all
 
   claim result.average.equals(sum_of_totals(tally.lowest.value(), tally.ways), all)
+  claim result.average.equals(weighted_totals(result.chances, all), all)
 
   all_ways = add_up(tally.ways)
   var chances = List<Chance>(), sum = Integer.from_int(0)
@@ -48,6 +63,11 @@ pub fn Odds.of(tally: Tally) -> Odds {
     invariant chances.size == tally.ways[..index].count(each => each.value() > 0)
     invariant chances.sum(each => each.numerator_over(all)) == sum_of(tally.ways[..index])
     invariant sum.value() == sum_of_totals(tally.lowest.value(), tally.ways[..index])
+    invariant sum.value() == weighted_totals(chances, all)
+    invariant every at in 0..index {
+      tally.ways[at].is_zero()
+        or any each in chances { each.total.value() == tally.lowest.value() + at }
+    }
 
     if ways.is_zero() { continue }
 
