@@ -11,9 +11,8 @@ import ./meaning {
 }
 import ./odds { Odds, weighted_totals }
 import ./states { Needs }
-import ./tally {
-  Meter, Tally, Whole, no_pairs_outside, pairs_making, picks_making, sum_of, ways_at,
-}
+import ./tally { Meter, Tally, no_pairs_outside, pairs_making, picks_making, sum_of, ways_at }
+import ./whole
 
 // Within this, no list that the counting makes is longer than a list can be.
 const highest_limit = 100_000_000_000_000
@@ -38,7 +37,7 @@ pub fn calculate(terms: [Term], limit: StateLimit) -> Odds {
 
   // The totals that can be rolled are listed, each once and in order, and no others are.
   claim if succeeds {
-    every total: Whole {
+    every total: whole.Whole {
       result.lists(total.value) == (ways_to_total(terms, total.value) > 0)
     }
   }
@@ -65,7 +64,7 @@ pub fn calculate(terms: [Term], limit: StateLimit) -> Odds {
   prove every chance in odds.chances {
     tally.ways_to_roll(chance.total.value()) == ways_to_total(terms, chance.total.value())
   } by {
-    total = Whole { value: chance.total.value() }
+    total = whole.Whole { value: chance.total.value() }
     prove tally.ways_to_roll(total.value) == ways_to_total(terms, total.value)
   }
 
@@ -109,7 +108,7 @@ fn tally_terms(terms: [Term], edit meter: Meter) -> Tally {
     spec before = sum
     spec tally = operand
     sum = sum.plus(if term.is_subtracted { operand.negated() } else { operand }, edit meter)
-    prove every total: Whole {
+    prove every total: whole.Whole {
       sum.ways_to_roll(total.value) == ways_to_total(terms[..done] + [term], total.value)
     } by {
       adding_a_term(before, terms[..done], tally, term, total.value)
@@ -135,7 +134,7 @@ fn tally_pool(pool: Pool, edit meter: Meter) -> Tally {
     some(Keep { end: :lowest, count }) => keep_lowest(die, pool.count, count, edit meter)
   }
 
-  prove every total: Whole {
+  prove every total: whole.Whole {
     sum.ways_to_roll(total.value) == pool_ways(pool, total.value)
   } by {
     counted_as_meant(sum, pool, die.ways, total.value)

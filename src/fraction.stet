@@ -1,5 +1,6 @@
 // Exact fractions of any size, in lowest terms.
 import big { Integer, Nat }
+import ./divisor { greatest_common_divisor }
 
 pub type Fraction { pub readonly numerator: Integer, pub readonly denominator: Nat }
   claim @denominator.value() > 0
@@ -14,7 +15,7 @@ pub fn Fraction.new(top: Integer, bottom: Nat) -> Fraction {
   require not bottom.is_zero()
   claim result.equals(top.value(), bottom.value())
 
-  common = top.magnitude.gcd(bottom)
+  common = greatest_common_divisor(top.magnitude, bottom)
   magnitude = divide_exactly(top.magnitude, common)
   denominator = divide_exactly(bottom, common)
   Fraction { numerator: Integer.from_sign_and_magnitude(top.negative, magnitude), denominator }

@@ -9,7 +9,8 @@ part proofs/keep_rows, proofs/keep_step
 import big { Nat }
 import ./fraction { divide_exactly }
 import ./meaning { inserted, sum_of_first }
-import ./tally { Meter, Tally, Whole, add_up, extend_into, sum_of, ways_at }
+import ./tally { Meter, Tally, add_up, extend_into, sum_of, ways_at }
+import ./whole
 
 // The number of ways for `left` more dice to join a ranked `hand`, so that its lowest `kept` add up
 // to `at`. Here a die shows an index of `ways`, from `least` up.
@@ -42,7 +43,7 @@ pub fn keep_highest(die: Tally, count: Int, kept: Int, edit meter: Meter) -> Tal
 
   // With the values in reverse order, the highest dice are the lowest.
   spec highest = kept * (die.lowest.value() + die.ways.size - 1)
-  claim every below: Whole {
+  claim every below: whole.Whole {
     result.ways_to_roll(highest - below.value)
       == hands_making(die.ways.reversed(), 0, [], count, kept, below.value)
   }
@@ -55,7 +56,7 @@ pub fn keep_lowest(die: Tally, count: Int, kept: Int, edit meter: Meter) -> Tall
   require 1 <= kept <= count
   claim result.lowest.value() == kept * die.lowest.value()
   claim result.ways.size == kept * (die.ways.size - 1) + 1
-  claim every at: Whole {
+  claim every at: whole.Whole {
     ways_at(result.ways, at.value) == hands_making(die.ways, 0, [], count, kept, at.value)
   }
 

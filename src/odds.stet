@@ -1,7 +1,8 @@
 // Turns a count of ways into probabilities and an average, and lays them out for printing.
 import big { Integer, Nat }
 import ./fraction { Fraction }
-import ./tally { Tally, Whole, add_up, sum_of }
+import ./tally { Tally, add_up, sum_of }
+import ./whole
 
 pub data Chance { total: Integer, probability: Fraction }
 
@@ -44,7 +45,7 @@ pub fn Odds.of(tally: Tally) -> Odds {
 
   // No total is listed twice, and no possible total is left out.
   claim result.is_in_order()
-  claim every total: Whole {
+  claim every total: whole.Whole {
     result.lists(total.value) == (tally.ways_to_roll(total.value) > 0)
   }
 

@@ -3,6 +3,7 @@
 part proofs/tally
 
 import big { Integer, Nat }
+import ./whole
 
 // `ways[i]` is the number of ways to roll `lowest + i`. It's zero for a total that can't be rolled.
 pub data Tally { lowest: Integer, ways: List<Nat> } where ways.size > 0
@@ -23,9 +24,6 @@ pub spec fn pairs_making(first: [Nat], second: [Nat], at: Int) -> Int {
   last = second.size - 1
   pairs_making(first, second[..last], at) + ways_at(first, at - last) * second[last].value()
 }
-
-// A whole number of any size. In a claim, `every n: Int` would stop at 64 bits.
-pub spec data Whole { value: Int }
 
 pub spec fn Tally.ways_to_roll(self, total: Int) -> Int { ways_at(@ways, total - @lowest.value()) }
 
@@ -102,7 +100,7 @@ pub fn Tally.repeated(self, count: Int, edit meter: Meter) -> Tally {
   require count >= 0
   claim result.lowest.value() == count * @lowest.value()
   claim result.ways.size == count * (@ways.size - 1) + 1
-  claim every at: Whole {
+  claim every at: whole.Whole {
     ways_at(result.ways, at.value) == picks_making(@ways, count, at.value)
   }
 
@@ -113,13 +111,13 @@ pub fn Tally.repeated(self, count: Int, edit meter: Meter) -> Tally {
     invariant sum_of(sum.ways) == big.power(sum_of(@ways), done)
     invariant sum.lowest.value() == done * @lowest.value()
     invariant sum.ways.size == done * (@ways.size - 1) + 1
-    invariant every at: Whole {
+    invariant every at: whole.Whole {
       ways_at(sum.ways, at.value) == picks_making(@ways, done, at.value)
     }
 
     spec before = sum.ways
     sum = sum.plus(self, edit meter)
-    prove every at: Whole {
+    prove every at: whole.Whole {
       ways_at(sum.ways, at.value) == picks_making(@ways, done + 1, at.value)
     } by {
       no_pairs_outside(before, @ways, at.value)

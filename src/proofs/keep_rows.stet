@@ -2,6 +2,8 @@
 // and the ways that the partial outcomes would go on to, together, are the right ones.
 part of keep
 
+import ../whole
+
 // A die's ways, how many dice are rolled, and how many are kept.
 spec data Problem { ways: List<Nat>, count: Int, kept: Int }
 
@@ -58,7 +60,7 @@ spec fn Problem.missing(self, now: Progress, value: Int, done: Int, at: Int) -> 
 }
 
 spec fn Problem.misses_nothing(self, now: Progress, value: Int, done: Int) -> Bool {
-  every at: Whole { @missing(now, value, done, at.value) == 0 }
+  every at: whole.Whole { @missing(now, value, done, at.value) == 0 }
 }
 
 // While a row is taken out, what's missing is its ways in which no die shows the value, and those
@@ -71,7 +73,7 @@ spec fn Problem.misses_row(
   value: Int,
   sent: Int,
 ) -> Bool {
-  every at: Whole {
+  every at: whole.Whole {
     @missing(now, value, placed, at.value)
       == @from_row(row, placed, value + 1, at.value)
         + @with_fewer(row, placed, value, @kept - placed, at.value)
@@ -236,7 +238,7 @@ proof fn Problem.starts(self, now: Progress) {
   require every count in now.finished { count.value() == 0 }
   claim @misses_nothing(now, 0, now.rows.size)
 
-  prove every at: Whole { @missing(now, 0, now.rows.size, at.value) == 0 } by {
+  prove every at: whole.Whole { @missing(now, 0, now.rows.size, at.value) == 0 } by {
     @only_the_first_row(now.rows, now.rows.size, at.value)
   }
 }
@@ -269,7 +271,7 @@ proof fn Problem.takes_row(
   )
   claim @misses_row(now, row, placed, value, 1)
 
-  prove every at: Whole {
+  prove every at: whole.Whole {
     @missing(now, value, placed, at.value)
         == @with_fewer(row, placed, value, @kept - placed, at.value)
       and @with_fewer(row, placed, value, 1, at.value)
@@ -307,7 +309,7 @@ proof fn Problem.sends_row(
 
   claim @misses_row(now, row, placed, value, showing + 1)
 
-  prove every at: Whole {
+  prove every at: whole.Whole {
     @missing(now, value, placed, at.value)
       == @missing(before, value, placed, at.value)
         - factor * @from_row(row, target, value + 1, at.value - showing * value)
@@ -333,7 +335,7 @@ proof fn Problem.puts_row_back(self, before: Progress, row: List<Nat>, placed: I
   spec now = Progress { ..before, rows: before.rows.with_item_at(placed, row) }
   claim @misses_nothing(now, value, placed)
 
-  prove every at: Whole { @missing(now, value, placed, at.value) == 0 } by {
+  prove every at: whole.Whole { @missing(now, value, placed, at.value) == 0 } by {
     @changing_a_row(before.rows, placed, row, value, placed, placed, at.value)
     prove @missing(before, value, placed, at.value) == @from_row(row, placed, value + 1, at.value)
   }
@@ -343,7 +345,7 @@ proof fn Problem.moves_to_next_value(self, now: Progress, value: Int) {
   require @misses_nothing(now, value, 0)
   claim @misses_nothing(now, value + 1, now.rows.size)
 
-  prove every at: Whole { @missing(now, value + 1, now.rows.size, at.value) == 0 } by {
+  prove every at: whole.Whole { @missing(now, value + 1, now.rows.size, at.value) == 0 } by {
     @no_row_is_done(now.rows, value + 1, now.rows.size, now.rows.size, at.value)
     prove @missing(now, value, 0, at.value) == 0
   }
@@ -368,7 +370,7 @@ proof fn Problem.row_ends(self, row: [Nat], placed: Int, at: Int) {
 
 proof fn Problem.ends(self, now: Progress) {
   require now.rows.size <= @count, @misses_nothing(now, @ways.size, now.rows.size)
-  claim every at: Whole {
+  claim every at: whole.Whole {
     ways_at(now.finished, at.value) == hands_making(@ways, 0, [], @count, @kept, at.value)
   } by {
     @rows_end(now.rows, now.rows.size, at.value)

@@ -1,5 +1,7 @@
 part of tally
 
+import ../whole
+
 pub proof fn no_pairs_outside(first: [Nat], second: [Nat], at: Int) {
   claim if at < 0 or at >= first.size + second.size - 1 { pairs_making(first, second, at) == 0 }
 
@@ -8,7 +10,7 @@ pub proof fn no_pairs_outside(first: [Nat], second: [Nat], at: Int) {
 
 // Pairing `count` picks with one more, from the indexes below `end`.
 proof fn one_more_pick(picked: [Nat], ways: [Nat], count: Int, end: Int, at: Int) {
-  require every each: Whole {
+  require every each: whole.Whole {
     ways_at(picked, each.value) == picks_making(ways, count, each.value)
   }
 
@@ -19,6 +21,6 @@ proof fn one_more_pick(picked: [Nat], ways: [Nat], count: Int, end: Int, at: Int
 
   if end == 0 { return }
   one_more_pick(picked, ways, count, end - 1, at)
-  rest = Whole { value: at - (end - 1) }
+  rest = whole.Whole { value: at - (end - 1) }
   prove ways_at(picked, rest.value) == picks_making(ways, count, rest.value)
 }
