@@ -34,7 +34,8 @@ pub fn greatest_common_divisor(first: Nat, second: Nat) -> Nat {
   }
 }
 
-spec fn have_same_factors(a: Int, b: Int, c: Int, d: Int) -> Bool {
+// Whether `a` and `b` have the same common factors as `c` and `d`.
+pub spec fn have_same_factors(a: Int, b: Int, c: Int, d: Int) -> Bool {
   every factor: whole.Whole {
     divides_both(factor.value, a, b) == divides_both(factor.value, c, d)
   }

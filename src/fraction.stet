@@ -1,9 +1,19 @@
 // Exact fractions of any size, in lowest terms.
+part proofs/fraction
+
 import big { Integer, Nat }
-import ./divisor { greatest_common_divisor }
+import ./divisor { divides_both, greatest_common_divisor, have_same_factors }
+import ./whole { Whole }
 
 pub type Fraction { pub readonly numerator: Integer, pub readonly denominator: Nat }
   claim @denominator.value() > 0
+  claim is_in_lowest_terms(@numerator.magnitude.value(), @denominator.value())
+
+spec fn is_in_lowest_terms(top: Int, bottom: Int) -> Bool {
+  every factor: Whole {
+    factor.value == 1 or not divides_both(factor.value, top, bottom)
+  }
+}
 
 // Whether this fraction is exactly `top / bottom`.
 pub spec fn Fraction.equals(self, top: Int, bottom: Int) -> Bool {
@@ -18,6 +28,7 @@ pub fn Fraction.new(top: Integer, bottom: Nat) -> Fraction {
   common = greatest_common_divisor(top.magnitude, bottom)
   magnitude = divide_exactly(top.magnitude, common)
   denominator = divide_exactly(bottom, common)
+  proof no_factor_is_left(magnitude.value(), denominator.value(), common.value())
   Fraction { numerator: Integer.from_sign_and_magnitude(top.negative, magnitude), denominator }
 }
 
