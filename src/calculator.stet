@@ -10,7 +10,7 @@ import ./meaning {
   ways_to_total,
 }
 import ./odds { Odds, weighted_totals }
-import ./states { Needs }
+import ./states { Needs, outcomes_in, outcomes_in_pool, sum_totals }
 import ./tally { Meter, Tally, no_pairs_outside, pairs_making, picks_making, sum_of, ways_at }
 import ./whole
 
@@ -96,9 +96,14 @@ fn with_commas(number: Integer) -> Text { number.decimal().with_commas() }
 fn tally_terms(terms: [Term], edit meter: Meter) -> Tally {
   claim counts_terms(result, terms) and sum_of(result.ways) == all_ways(terms)
 
+  // It goes through exactly as many partial outcomes as `Needs.of` forecasts.
+  claim meter.outcomes == old meter.outcomes + outcomes_in(terms)
+
   var sum = Tally.certain(Integer.from_int(0))
   for done, term in terms {
     invariant counts_terms(sum, terms[..done]) and sum_of(sum.ways) == all_ways(terms[..done])
+    invariant sum.ways.size == sum_totals(terms[..done])
+    invariant meter.outcomes == old meter.outcomes + outcomes_in(terms[..done])
 
     operand = match term.operand {
       :number(number) => Tally.certain(Integer.from_int(number))
@@ -123,6 +128,8 @@ fn tally_terms(terms: [Term], edit meter: Meter) -> Tally {
 // Keeping comes last, so it compares the dice by their values after rerolls and explosions.
 fn tally_pool(pool: Pool, edit meter: Meter) -> Tally {
   claim counts_pool(result, pool)
+  claim result.ways.size == (pool.keep?.count else pool.count) * (top_value(pool.die) - 1) + 1
+  claim meter.outcomes == old meter.outcomes + outcomes_in_pool(pool)
   claim sum_of(result.ways) == big.power(all_die_ways(pool.die), pool.count)
 
   die = tally_die(pool.die)

@@ -7,6 +7,7 @@
 part proofs/keep_rows, proofs/keep_step
 
 import big { Nat }
+import ./binomial { binomial, next_binomial, none_to_choose }
 import ./fraction { divide_exactly }
 import ./meaning { inserted, sum_of_first }
 import ./tally { Meter, Tally, add_up, extend_into, sum_of, ways_at }
@@ -34,9 +35,22 @@ pub spec fn hands_making(
   })
 }
 
+// The partial outcomes that keeping goes through, for a die that has this many `values`.
+pub spec fn outcomes_to_keep(values: Int, kept: Int) -> Int {
+  if values <= 0 { return 0 }
+  outcomes_to_keep(values - 1, kept) + outcomes_in_last_rows(values - 1, kept, kept)
+}
+
+// At one value, each total in a row goes on in as many ways as the row needs dice.
+pub spec fn outcomes_in_last_rows(value: Int, kept: Int, rows: Int) -> Int {
+  if rows <= 0 { return 0 }
+  outcomes_in_last_rows(value, kept, rows - 1) + ((kept - rows) * value + 1) * rows
+}
+
 // The sum of the highest `kept` of `count` dice.
 pub fn keep_highest(die: Tally, count: Int, kept: Int, edit meter: Meter) -> Tally {
   require 1 <= kept <= count
+  claim meter.outcomes == old meter.outcomes + outcomes_to_keep(die.ways.size, kept)
   claim sum_of(result.ways) == big.power(sum_of(die.ways), count)
   claim result.lowest.value() == kept * die.lowest.value()
   claim result.ways.size == kept * (die.ways.size - 1) + 1
@@ -54,6 +68,7 @@ pub fn keep_highest(die: Tally, count: Int, kept: Int, edit meter: Meter) -> Tal
 // The sum of the lowest `kept` of `count` dice.
 pub fn keep_lowest(die: Tally, count: Int, kept: Int, edit meter: Meter) -> Tally {
   require 1 <= kept <= count
+  claim meter.outcomes == old meter.outcomes + outcomes_to_keep(die.ways.size, kept)
   claim result.lowest.value() == kept * die.lowest.value()
   claim result.ways.size == kept * (die.ways.size - 1) + 1
   claim every at: whole.Whole {
@@ -75,23 +90,34 @@ pub fn keep_lowest(die: Tally, count: Int, kept: Int, edit meter: Meter) -> Tall
   for value, ways in die.ways {
     invariant partial.size == kept and higher.value() == ways_from(die.ways, value)
     invariant problem.misses_nothing(Progress { finished, rows: partial }, value, kept)
+    invariant rows_fit(partial, value)
+    invariant meter.outcomes == old meter.outcomes + outcomes_to_keep(value, kept)
 
     higher = higher.checked_sub(ways) else panic("a sum includes each of its parts")
 
     // Outcomes only move to later rows, so going backward doesn't place a value twice.
     for placed in reverse 0..kept {
-      invariant partial.size == kept
+      invariant partial.size == kept and rows_fit(partial, value)
+      invariant meter.outcomes
+        == old meter.outcomes
+          + outcomes_to_keep(value, kept)
+          + outcomes_in_last_rows(value, kept, kept - placed)
       invariant problem.misses_nothing(Progress { finished, rows: partial }, value, placed)
 
       spec with_row = Progress { finished, rows: partial }
       var row = replace(edit partial[placed], [])
       row.grow_to(placed * value + 1, Nat.zero())
       needed = kept - placed
+      spec tracked = meter.outcomes
+      prove row.size == placed * value + 1
+      prove outcomes_in_last_rows(value, kept, needed)
+        == outcomes_in_last_rows(value, kept, needed - 1) + row.size * needed
       step = Step(count - placed, needed, ways, higher)
       extend_into(edit finished, row, needed * value, step.enough, edit meter)
       proof problem.takes_row(with_row, Progress { finished, rows: partial }, row, placed, value)
       for showing in 1..needed {
-        invariant partial.size == kept and partial[placed].size == 0
+        invariant partial.size == kept and partial[placed].size == 0 and rows_fit(partial, value)
+        invariant meter.outcomes == tracked + row.size * showing
         invariant problem.misses_row(
           Progress { finished, rows: partial },
           row,

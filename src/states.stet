@@ -1,8 +1,13 @@
 // Works out how many states an expression needs, by formula, so that it takes no time however large
-// the expression is. The formulas have to follow the loops in die, tally and keep, and the
-// calculator checks after each calculation that they did.
+// the expression is. The formulas are proved to follow the loops in die, tally and keep.
+part proofs/states
+
 import big { Integer }
+import ./binomial { binomial, next_binomial }
 import ./expression { Die, Pool, Term }
+import ./keep { outcomes_in_last_rows, outcomes_to_keep }
+import ./meaning { top_value }
+import ./tally { outcomes_to_repeat }
 
 // A partial outcome whose count of ways fits in this many bits is one state.
 pub const bits_per_state = 1_000
@@ -14,6 +19,8 @@ pub data Needs { outcomes: Integer, bits: Integer }
 // The time to multiply or reduce long numbers grows with the square of their length. Without this,
 // 1000000000d6kh1 would pass as a few states, and never finish.
 pub fn Needs.states_per_outcome(self) -> Integer {
+  claim result.value() == max((@bits.value() * @bits.value() + 999_999) / 1_000_000, 1)
+
   unit = Integer.from_int(bits_per_state * bits_per_state)
   weight = @bits.mul(@bits).div_rounded(unit, :ceiling) else panic("the unit isn't zero")
   if weight.is_zero() { Integer.from_int(1) } else { weight }
@@ -21,9 +28,41 @@ pub fn Needs.states_per_outcome(self) -> Integer {
 
 pub fn Needs.states(self) -> Integer { @outcomes.mul(@states_per_outcome()) }
 
+// The totals that a term's tally has room for.
+pub spec fn term_totals(term: Term) -> Int {
+  :pool(pool) = term.operand else return 1
+  (pool.keep?.count else pool.count) * (top_value(pool.die) - 1) + 1
+}
+
+pub spec fn sum_totals(terms: [Term]) -> Int { terms.sum(term => term_totals(term) - 1) + 1 }
+
+pub spec fn outcomes_in_pool(pool: Pool) -> Int {
+  values = top_value(pool.die)
+  values
+    + if pool.keep is some(keep) {
+      outcomes_to_keep(values, keep.count)
+    } else {
+      outcomes_to_repeat(values, pool.count)
+    }
+}
+
+// The partial outcomes that the counting goes through.
+pub spec fn outcomes_in(terms: [Term]) -> Int {
+  last = terms.last() else return 0
+  earlier = terms[..terms.size - 1]
+  outcomes_in(earlier)
+    + sum_totals(earlier) * term_totals(last)
+    + if last.operand is :pool(pool) { outcomes_in_pool(pool) } else { 0 }
+}
+
 pub fn Needs.of(terms: [Term]) -> Needs {
+  claim result.outcomes.value() == outcomes_in(terms)
+
   var outcomes = Integer.from_int(0), bits = Integer.from_int(0), totals = Integer.from_int(1)
-  for term in terms {
+  for done, term in terms {
+    invariant outcomes.value() == outcomes_in(terms[..done])
+    invariant totals.value() == sum_totals(terms[..done])
+
     :pool(pool) = term.operand else {
       outcomes = outcomes.add(totals)
       continue
@@ -50,14 +89,18 @@ fn die_bits(die: Die) -> Integer {
 }
 
 fn pool_outcomes(pool: Pool) -> Integer {
+  claim result.value() == outcomes_in_pool(pool)
+
   values = die_values(pool.die)
   counting = if pool.keep is some(keep) {
     // At the value with index v, the row for p placed dice has p * v + 1 totals, and each of those
     // goes on in kept - p ways. This is the sum over every v and p.
+    proof kept_by_formula(values.value(), keep.count)
     after_kept = Integer.from_int(keep.count).add_int(1)
     values.mul(choose(after_kept, 2)).add(choose(values, 2).mul(choose(after_kept, 3)))
   } else {
     // After n dice there are n * (values - 1) + 1 totals, and each is paired with every value.
+    proof repeated_by_formula(values.value(), pool.count)
     totals = choose(Integer.from_int(pool.count), 2).mul(values.sub_int(1)).add_int(pool.count)
     totals.mul(values)
   }
@@ -67,8 +110,15 @@ fn pool_outcomes(pool: Pool) -> Integer {
 
 // The binomial coefficient.
 fn choose(from: Integer, picks: Int) -> Integer {
+  require picks >= 0 and not from.negative
+  claim result.value() == binomial(from.value(), picks)
+
   var ways = Integer.from_int(1)
+  proof next_binomial(from.value(), 0)
   for picked in 0..picks {
+    invariant ways.value() == binomial(from.value(), picked)
+
+    proof next_binomial(from.value(), picked)
     product = ways.mul(from.sub_int(picked))
     ways = product.div_rounded(Integer.from_int(picked + 1), :down) else panic("it isn't zero")
   }

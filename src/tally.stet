@@ -58,6 +58,7 @@ pub fn add_up(ways: [Nat]) -> Nat {
 // in `factor` ways, and adds the results to `target`.
 pub fn extend_into(edit target: [Nat], source: [Nat], shift: Int, factor: Nat, edit meter: Meter) {
   require 0 <= shift <= target.size - source.size
+  claim meter.outcomes == old meter.outcomes + source.size
   claim every at in 0..target.size {
     target[at].value() == (old target)[at].value() + ways_at(source, at - shift) * factor.value()
   }
@@ -72,6 +73,7 @@ pub fn extend_into(edit target: [Nat], source: [Nat], shift: Int, factor: Nat, e
 
 // The sum of two independent rolls.
 pub fn Tally.plus(self, other: Tally, edit meter: Meter) -> Tally {
+  claim meter.outcomes == old meter.outcomes + @ways.size * other.ways.size
   claim result.lowest.value() == @lowest.value() + other.lowest.value()
   claim result.ways.size == @ways.size + other.ways.size - 1
   claim every at in 0..result.ways.size {
@@ -88,6 +90,7 @@ pub fn Tally.plus(self, other: Tally, edit meter: Meter) -> Tally {
     }
 
     invariant sum_of(ways) == sum_of(@ways) * sum_of(other.ways[..shift])
+    invariant meter.outcomes == old meter.outcomes + @ways.size * shift
 
     extend_into(edit ways, @ways, shift, factor, edit meter)
   }
@@ -95,9 +98,16 @@ pub fn Tally.plus(self, other: Tally, edit meter: Meter) -> Tally {
   Tally { lowest: @lowest.add(other.lowest), ways }
 }
 
+// The partial outcomes that `repeated` goes through, for a roll that has this many `values`.
+pub spec fn outcomes_to_repeat(values: Int, count: Int) -> Int {
+  if count <= 0 { return 0 }
+  outcomes_to_repeat(values, count - 1) + ((count - 1) * (values - 1) + 1) * values
+}
+
 // The sum of `count` independent rolls.
 pub fn Tally.repeated(self, count: Int, edit meter: Meter) -> Tally {
   require count >= 0
+  claim meter.outcomes == old meter.outcomes + outcomes_to_repeat(@ways.size, count)
   claim result.lowest.value() == count * @lowest.value()
   claim result.ways.size == count * (@ways.size - 1) + 1
   claim every at: whole.Whole {
@@ -109,6 +119,7 @@ pub fn Tally.repeated(self, count: Int, edit meter: Meter) -> Tally {
   var sum = Tally.certain(Integer.from_int(0))
   for done in 0..count {
     invariant sum_of(sum.ways) == big.power(sum_of(@ways), done)
+    invariant meter.outcomes == old meter.outcomes + outcomes_to_repeat(@ways.size, done)
     invariant sum.lowest.value() == done * @lowest.value()
     invariant sum.ways.size == done * (@ways.size - 1) + 1
     invariant every at: whole.Whole {

@@ -81,6 +81,11 @@ spec fn Problem.misses_row(
   }
 }
 
+// No row goes past the total of its dice all showing `value`.
+spec fn rows_fit(rows: [List<Nat>], value: Int) -> Bool {
+  every placed, row in rows { row.size <= placed * value + 1 }
+}
+
 // This is what `extend_into` does.
 spec fn is_extended(after: [Nat], before: [Nat], source: [Nat], shift: Int, factor: Int) -> Bool {
   after.size == before.size

@@ -5,16 +5,6 @@
 // still may, and `above` dice, which are known to show more.
 part of keep
 
-spec fn binomial(dice: Int, chosen: Int) -> Int {
-  decreases dice
-
-  if dice <= 0 {
-    return if chosen == 0 { 1 } else { 0 }
-  }
-
-  binomial(dice - 1, chosen - 1) + binomial(dice - 1, chosen)
-}
-
 // The ways for `showing` of the `free` dice to show a value, which one die has `ways` to do.
 spec fn ways_for_exactly(ways: Int, free: Int, showing: Int) -> Int {
   decreases free
@@ -38,27 +28,6 @@ spec fn ways_for_enough(ways: Int, higher: Int, free: Int, above: Int, needed: I
   too_few = needed - 1
   ways_for_enough(ways, higher, free, above, too_few)
     - ways_for_exactly(ways, free, too_few) * big.power(higher, free + above - too_few)
-}
-
-proof fn none_to_choose(dice: Int, chosen: Int) {
-  decreases dice
-  claim if chosen < 0 { binomial(dice, chosen) == 0 }
-
-  if dice <= 0 { return }
-  none_to_choose(dice - 1, chosen - 1)
-  none_to_choose(dice - 1, chosen)
-}
-
-proof fn next_binomial(dice: Int, chosen: Int) {
-  require dice >= 0
-  decreases dice
-  claim binomial(dice, chosen + 1) * (chosen + 1) == binomial(dice, chosen) * (dice - chosen)
-  claim binomial(dice, 0) == 1
-
-  if dice == 0 { return }
-  none_to_choose(dice - 1, -1)
-  next_binomial(dice - 1, chosen)
-  next_binomial(dice - 1, chosen - 1)
 }
 
 proof fn exactly_by_formula(ways: Int, free: Int, showing: Int) {
