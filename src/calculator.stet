@@ -12,7 +12,7 @@ import ./meaning {
 import ./odds { Odds, weighted_totals }
 import ./states { Needs, outcomes_in, outcomes_in_pool, sum_totals }
 import ./tally { Meter, Tally, no_pairs_outside, pairs_making, picks_making, sum_of, ways_at }
-import ./whole
+import ./whole { Whole }
 
 // Within this, no list that the counting makes is longer than a list can be.
 const highest_limit = 100_000_000_000_000
@@ -37,7 +37,7 @@ pub fn calculate(terms: [Term], limit: StateLimit) -> Odds {
 
   // The totals that can be rolled are listed, each once and in order, and no others are.
   claim if succeeds {
-    every total: whole.Whole {
+    every total: Whole {
       result.lists(total.value) == (ways_to_total(terms, total.value) > 0)
     }
   }
@@ -64,7 +64,7 @@ pub fn calculate(terms: [Term], limit: StateLimit) -> Odds {
   prove every chance in odds.chances {
     tally.ways_to_roll(chance.total.value()) == ways_to_total(terms, chance.total.value())
   } by {
-    total = whole.Whole { value: chance.total.value() }
+    total = Whole { value: chance.total.value() }
     prove tally.ways_to_roll(total.value) == ways_to_total(terms, total.value)
   }
 
@@ -113,7 +113,7 @@ fn tally_terms(terms: [Term], edit meter: Meter) -> Tally {
     spec before = sum
     spec tally = operand
     sum = sum.plus(if term.is_subtracted { operand.negated() } else { operand }, edit meter)
-    prove every total: whole.Whole {
+    prove every total: Whole {
       sum.ways_to_roll(total.value) == ways_to_total(terms[..done] + [term], total.value)
     } by {
       adding_a_term(before, terms[..done], tally, term, total.value)
@@ -141,7 +141,7 @@ fn tally_pool(pool: Pool, edit meter: Meter) -> Tally {
     some(Keep { end: :lowest, count }) => keep_lowest(die, pool.count, count, edit meter)
   }
 
-  prove every total: whole.Whole {
+  prove every total: Whole {
     sum.ways_to_roll(total.value) == pool_ways(pool, total.value)
   } by {
     counted_as_meant(sum, pool, die.ways, total.value)

@@ -4,7 +4,7 @@ part proofs/divisor
 
 import big { Nat, limbs_value, place_value }
 import ./tally
-import ./whole
+import ./whole { Whole }
 
 pub spec fn divides_both(factor: Int, first: Int, second: Int) -> Bool {
   factor > 0 and first % factor == 0 and second % factor == 0
@@ -36,7 +36,7 @@ pub fn greatest_common_divisor(first: Nat, second: Nat) -> Nat {
 
 // Whether `a` and `b` have the same common factors as `c` and `d`.
 pub spec fn have_same_factors(a: Int, b: Int, c: Int, d: Int) -> Bool {
-  every factor: whole.Whole {
+  every factor: Whole {
     divides_both(factor.value, a, b) == divides_both(factor.value, c, d)
   }
 }

@@ -11,7 +11,7 @@ import ./binomial { binomial, next_binomial, none_to_choose }
 import ./fraction { divide_exactly }
 import ./meaning { inserted, sum_of_first }
 import ./tally { Meter, Tally, add_up, extend_into, sum_of, ways_at }
-import ./whole
+import ./whole { Whole }
 
 // The number of ways for `left` more dice to join a ranked `hand`, so that its lowest `kept` add up
 // to `at`. Here a die shows an index of `ways`, from `least` up.
@@ -57,7 +57,7 @@ pub fn keep_highest(die: Tally, count: Int, kept: Int, edit meter: Meter) -> Tal
 
   // With the values in reverse order, the highest dice are the lowest.
   spec highest = kept * (die.lowest.value() + die.ways.size - 1)
-  claim every below: whole.Whole {
+  claim every below: Whole {
     result.ways_to_roll(highest - below.value)
       == hands_making(die.ways.reversed(), 0, [], count, kept, below.value)
   }
@@ -71,7 +71,7 @@ pub fn keep_lowest(die: Tally, count: Int, kept: Int, edit meter: Meter) -> Tall
   claim meter.outcomes == old meter.outcomes + outcomes_to_keep(die.ways.size, kept)
   claim result.lowest.value() == kept * die.lowest.value()
   claim result.ways.size == kept * (die.ways.size - 1) + 1
-  claim every at: whole.Whole {
+  claim every at: Whole {
     ways_at(result.ways, at.value) == hands_making(die.ways, 0, [], count, kept, at.value)
   }
 
@@ -85,11 +85,11 @@ pub fn keep_lowest(die: Tally, count: Int, kept: Int, edit meter: Meter) -> Tall
   var higher = add_up(die.ways)
 
   spec problem = Problem { ways: die.ways, count, kept }
-  proof problem.starts(Progress { finished, rows: partial })
+  proof problem.starts(Progress { finished, partial })
   prove every at in 0..=die.ways.size { ways_from(die.ways, at) == sum_of(die.ways[at..]) }
   for value, ways in die.ways {
     invariant partial.size == kept and higher.value() == ways_from(die.ways, value)
-    invariant problem.misses_nothing(Progress { finished, rows: partial }, value, kept)
+    invariant problem.misses_nothing(Progress { finished, partial }, value, kept)
     invariant rows_fit(partial, value)
     invariant meter.outcomes == old meter.outcomes + outcomes_to_keep(value, kept)
 
@@ -102,9 +102,9 @@ pub fn keep_lowest(die: Tally, count: Int, kept: Int, edit meter: Meter) -> Tall
         == old meter.outcomes
           + outcomes_to_keep(value, kept)
           + outcomes_in_last_rows(value, kept, kept - placed)
-      invariant problem.misses_nothing(Progress { finished, rows: partial }, value, placed)
+      invariant problem.misses_nothing(Progress { finished, partial }, value, placed)
 
-      spec with_row = Progress { finished, rows: partial }
+      spec with_row = Progress { finished, partial }
       var row = replace(edit partial[placed], [])
       row.grow_to(placed * value + 1, Nat.zero())
       needed = kept - placed
@@ -114,39 +114,26 @@ pub fn keep_lowest(die: Tally, count: Int, kept: Int, edit meter: Meter) -> Tall
         == outcomes_in_last_rows(value, kept, needed - 1) + row.size * needed
       step = Step(count - placed, needed, ways, higher)
       extend_into(edit finished, row, needed * value, step.enough, edit meter)
-      proof problem.takes_row(with_row, Progress { finished, rows: partial }, row, placed, value)
+      proof problem.takes_row(with_row, Progress { finished, partial }, row, placed, value)
       for showing in 1..needed {
         invariant partial.size == kept and partial[placed].size == 0 and rows_fit(partial, value)
         invariant meter.outcomes == tracked + row.size * showing
-        invariant problem.misses_row(
-          Progress { finished, rows: partial },
-          row,
-          placed,
-          value,
-          showing,
-        )
+        invariant problem.misses_row(Progress { finished, partial }, row, placed, value, showing)
 
-        spec before = Progress { finished, rows: partial }
+        spec before = Progress { finished, partial }
         edit target = partial[placed + showing]
         extend_into(edit target, row, showing * value, step.exactly[showing], edit meter)
-        proof problem.sends_row(
-          before,
-          Progress { finished, rows: partial },
-          row,
-          placed,
-          value,
-          showing,
-        )
+        proof problem.sends_row(before, Progress { finished, partial }, row, placed, value, showing)
       }
 
-      proof problem.puts_row_back(Progress { finished, rows: partial }, row, placed, value)
+      proof problem.puts_row_back(Progress { finished, partial }, row, placed, value)
       partial[placed] = row  // These are the outcomes in which no die shows the value.
     }
 
-    proof problem.moves_to_next_value(Progress { finished, rows: partial }, value)
+    proof problem.moves_to_next_value(Progress { finished, partial }, value)
   }
 
-  proof problem.ends(Progress { finished, rows: partial })
+  proof problem.ends(Progress { finished, partial })
   if add_up(finished).compare(add_up(die.ways).pow(count)) != 0 { panic("a roll was miscounted") }
   Tally { lowest: die.lowest.mul_int(kept), ways: finished }
 }

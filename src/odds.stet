@@ -2,7 +2,7 @@
 import big { Integer, Nat }
 import ./fraction { Fraction }
 import ./tally { Tally, add_up, sum_of }
-import ./whole
+import ./whole { Whole }
 
 pub data Chance { total: Integer, probability: Fraction }
 
@@ -45,7 +45,7 @@ pub fn Odds.of(tally: Tally) -> Odds {
 
   // No total is listed twice, and no possible total is left out.
   claim result.is_in_order()
-  claim every total: whole.Whole {
+  claim every total: Whole {
     result.lists(total.value) == (tally.ways_to_roll(total.value) > 0)
   }
 

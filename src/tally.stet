@@ -3,7 +3,7 @@
 part proofs/tally
 
 import big { Integer, Nat }
-import ./whole
+import ./whole { Whole }
 
 // `ways[i]` is the number of ways to roll `lowest + i`. It's zero for a total that can't be rolled.
 pub data Tally { lowest: Integer, ways: List<Nat> } where ways.size > 0
@@ -110,7 +110,7 @@ pub fn Tally.repeated(self, count: Int, edit meter: Meter) -> Tally {
   claim meter.outcomes == old meter.outcomes + outcomes_to_repeat(@ways.size, count)
   claim result.lowest.value() == count * @lowest.value()
   claim result.ways.size == count * (@ways.size - 1) + 1
-  claim every at: whole.Whole {
+  claim every at: Whole {
     ways_at(result.ways, at.value) == picks_making(@ways, count, at.value)
   }
 
@@ -122,13 +122,13 @@ pub fn Tally.repeated(self, count: Int, edit meter: Meter) -> Tally {
     invariant meter.outcomes == old meter.outcomes + outcomes_to_repeat(@ways.size, done)
     invariant sum.lowest.value() == done * @lowest.value()
     invariant sum.ways.size == done * (@ways.size - 1) + 1
-    invariant every at: whole.Whole {
+    invariant every at: Whole {
       ways_at(sum.ways, at.value) == picks_making(@ways, done, at.value)
     }
 
     spec before = sum.ways
     sum = sum.plus(self, edit meter)
-    prove every at: whole.Whole {
+    prove every at: Whole {
       ways_at(sum.ways, at.value) == picks_making(@ways, done + 1, at.value)
     } by {
       no_pairs_outside(before, @ways, at.value)

@@ -18,7 +18,7 @@ proof fn combination_keeps_factor(factor: Int, a: Int, x: Int, b: Int, y: Int) {
 
 proof fn remainder_keeps_factors(x: Int, y: Int) {
   require x >= 0, y > 0
-  claim every factor: whole.Whole {
+  claim every factor: Whole {
     divides_both(factor.value, x % y, y) == divides_both(factor.value, x, y)
   } by {
     combination_keeps_factor(factor.value, 1, x, -(x / y), y)
@@ -33,7 +33,7 @@ proof fn Steps.keeps_factors(self, x: Int, y: Int) {
 
   prove @d * new_x + @b * new_y == x
   prove @c * new_x + @a * new_y == y
-  prove every factor: whole.Whole {
+  prove every factor: Whole {
     divides_both(factor.value, new_x, new_y) == divides_both(factor.value, x, y)
   } by {
     combination_keeps_factor(factor.value, @a, x, -Int(@b), y)
@@ -50,7 +50,7 @@ proof fn short_numbers(x: Int, y: Int, common: Int) {
     if d > 0 and x % d == 0 and y % d == 0 { common % d == 0 }
   }
 
-  claim every factor: whole.Whole {
+  claim every factor: Whole {
     divides_both(factor.value, common, 0) == divides_both(factor.value, x, y)
   } by {
     combination_keeps_factor(factor.value, x / common, common, 0, 0)

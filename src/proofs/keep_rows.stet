@@ -52,15 +52,15 @@ spec fn Problem.enough(self, placed: Int, value: Int) -> Int {
   )
 }
 
-spec data Progress { finished: List<Nat>, rows: List<List<Nat>> }
+spec data Progress { finished: List<Nat>, partial: List<List<Nat>> }
 
 // The ways to roll `at` that are neither finished nor still to come from the rows.
 spec fn Problem.missing(self, now: Progress, value: Int, done: Int, at: Int) -> Int {
-  @rest(0, 0, at) - ways_at(now.finished, at) - @from_rows(now.rows, value, done, at)
+  @rest(0, 0, at) - ways_at(now.finished, at) - @from_rows(now.partial, value, done, at)
 }
 
 spec fn Problem.misses_nothing(self, now: Progress, value: Int, done: Int) -> Bool {
-  every at: whole.Whole { @missing(now, value, done, at.value) == 0 }
+  every at: Whole { @missing(now, value, done, at.value) == 0 }
 }
 
 // While a row is taken out, what's missing is its ways in which no die shows the value, and those
@@ -73,7 +73,7 @@ spec fn Problem.misses_row(
   value: Int,
   sent: Int,
 ) -> Bool {
-  every at: whole.Whole {
+  every at: Whole {
     @missing(now, value, placed, at.value)
       == @from_row(row, placed, value + 1, at.value)
         + @with_fewer(row, placed, value, @kept - placed, at.value)
@@ -238,13 +238,13 @@ proof fn Problem.row_splits(self, row: [Nat], placed: Int, value: Int, at: Int) 
 }
 
 proof fn Problem.starts(self, now: Progress) {
-  require now.rows.size >= 1, now.rows[0].size == 1, now.rows[0][0].value() == 1
-  require every placed in 1..now.rows.size { now.rows[placed].size == 0 }
+  require now.partial.size >= 1, now.partial[0].size == 1, now.partial[0][0].value() == 1
+  require every placed in 1..now.partial.size { now.partial[placed].size == 0 }
   require every count in now.finished { count.value() == 0 }
-  claim @misses_nothing(now, 0, now.rows.size)
+  claim @misses_nothing(now, 0, now.partial.size)
 
-  prove every at: whole.Whole { @missing(now, 0, now.rows.size, at.value) == 0 } by {
-    @only_the_first_row(now.rows, now.rows.size, at.value)
+  prove every at: Whole { @missing(now, 0, now.partial.size, at.value) == 0 } by {
+    @only_the_first_row(now.partial, now.partial.size, at.value)
   }
 }
 
@@ -264,9 +264,10 @@ proof fn Problem.takes_row(
   placed: Int,
   value: Int,
 ) {
-  require value < @ways.size, 0 <= placed < @kept <= @count, before.rows.size == @kept
+  require value < @ways.size, 0 <= placed < @kept <= @count, before.partial.size == @kept
   require @misses_nothing(before, value, placed + 1)
-  require now.rows == before.rows.with_item_at(placed, []), is_padded(row, before.rows[placed])
+  require now.partial == before.partial.with_item_at(placed, []),
+    is_padded(row, before.partial[placed])
   require is_extended(
     now.finished,
     before.finished,
@@ -276,15 +277,15 @@ proof fn Problem.takes_row(
   )
   claim @misses_row(now, row, placed, value, 1)
 
-  prove every at: whole.Whole {
+  prove every at: Whole {
     @missing(now, value, placed, at.value)
         == @with_fewer(row, placed, value, @kept - placed, at.value)
       and @with_fewer(row, placed, value, 1, at.value)
         == @from_row(row, placed, value + 1, at.value)
   } by {
     prove @missing(before, value, placed + 1, at.value) == 0
-    @changing_a_row(before.rows, placed, [], value, placed + 1, placed, at.value)
-    @padding_adds_nothing(row, before.rows[placed], placed, value, at.value)
+    @changing_a_row(before.partial, placed, [], value, placed + 1, placed, at.value)
+    @padding_adds_nothing(row, before.partial[placed], placed, value, at.value)
     @row_splits(row, placed, value, at.value)
     exactly_by_formula(ways_at(@ways, value), @count - placed, 0)
     next_binomial(@count - placed, 0)
@@ -303,26 +304,26 @@ proof fn Problem.sends_row(
 ) {
   spec target = placed + showing
 
-  require 0 <= placed < target < before.rows.size, now.rows.size == before.rows.size
+  require 0 <= placed < target < before.partial.size, now.partial.size == before.partial.size
   require @misses_row(before, row, placed, value, showing)
   require now.finished == before.finished,
-    now.rows == before.rows.with_item_at(target, now.rows[target])
+    now.partial == before.partial.with_item_at(target, now.partial[target])
 
   spec factor = ways_for_exactly(ways_at(@ways, value), @count - placed, showing)
 
-  require is_extended(now.rows[target], before.rows[target], row, showing * value, factor)
+  require is_extended(now.partial[target], before.partial[target], row, showing * value, factor)
 
   claim @misses_row(now, row, placed, value, showing + 1)
 
-  prove every at: whole.Whole {
+  prove every at: Whole {
     @missing(now, value, placed, at.value)
       == @missing(before, value, placed, at.value)
         - factor * @from_row(row, target, value + 1, at.value - showing * value)
   } by {
-    @changing_a_row(before.rows, target, now.rows[target], value, placed, placed, at.value)
+    @changing_a_row(before.partial, target, now.partial[target], value, placed, placed, at.value)
     @extending_adds(
-      now.rows[target],
-      before.rows[target],
+      now.partial[target],
+      before.partial[target],
       row,
       showing * value,
       factor,
@@ -334,24 +335,24 @@ proof fn Problem.sends_row(
 }
 
 proof fn Problem.puts_row_back(self, before: Progress, row: List<Nat>, placed: Int, value: Int) {
-  require 0 <= placed < before.rows.size, before.rows[placed].size == 0
+  require 0 <= placed < before.partial.size, before.partial[placed].size == 0
   require @misses_row(before, row, placed, value, @kept - placed)
 
-  spec now = Progress { ..before, rows: before.rows.with_item_at(placed, row) }
+  spec now = Progress { ..before, partial: before.partial.with_item_at(placed, row) }
   claim @misses_nothing(now, value, placed)
 
-  prove every at: whole.Whole { @missing(now, value, placed, at.value) == 0 } by {
-    @changing_a_row(before.rows, placed, row, value, placed, placed, at.value)
+  prove every at: Whole { @missing(now, value, placed, at.value) == 0 } by {
+    @changing_a_row(before.partial, placed, row, value, placed, placed, at.value)
     prove @missing(before, value, placed, at.value) == @from_row(row, placed, value + 1, at.value)
   }
 }
 
 proof fn Problem.moves_to_next_value(self, now: Progress, value: Int) {
   require @misses_nothing(now, value, 0)
-  claim @misses_nothing(now, value + 1, now.rows.size)
+  claim @misses_nothing(now, value + 1, now.partial.size)
 
-  prove every at: whole.Whole { @missing(now, value + 1, now.rows.size, at.value) == 0 } by {
-    @no_row_is_done(now.rows, value + 1, now.rows.size, now.rows.size, at.value)
+  prove every at: Whole { @missing(now, value + 1, now.partial.size, at.value) == 0 } by {
+    @no_row_is_done(now.partial, value + 1, now.partial.size, now.partial.size, at.value)
     prove @missing(now, value, 0, at.value) == 0
   }
 }
@@ -374,11 +375,11 @@ proof fn Problem.row_ends(self, row: [Nat], placed: Int, at: Int) {
 }
 
 proof fn Problem.ends(self, now: Progress) {
-  require now.rows.size <= @count, @misses_nothing(now, @ways.size, now.rows.size)
-  claim every at: whole.Whole {
+  require now.partial.size <= @count, @misses_nothing(now, @ways.size, now.partial.size)
+  claim every at: Whole {
     ways_at(now.finished, at.value) == hands_making(@ways, 0, [], @count, @kept, at.value)
   } by {
-    @rows_end(now.rows, now.rows.size, at.value)
-    prove @missing(now, @ways.size, now.rows.size, at.value) == 0
+    @rows_end(now.partial, now.partial.size, at.value)
+    prove @missing(now, @ways.size, now.partial.size, at.value) == 0
   }
 }

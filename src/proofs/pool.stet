@@ -201,14 +201,13 @@ proof fn next_die_joins_the_hand(
 // This is what `repeated`, `keep_lowest` and `keep_highest` claim.
 spec fn is_counted(sum: Tally, pool: Pool, ways: [Nat]) -> Bool {
   match pool.keep {
-    none => sum.lowest.value() == pool.count and every at: whole.Whole {
+    none => sum.lowest.value() == pool.count and every at: Whole {
       ways_at(sum.ways, at.value) == picks_making(ways, pool.count, at.value)
     }
-    some(keep) if keep.end == :lowest => sum.lowest.value() == keep.count
-      and every at: whole.Whole {
-        ways_at(sum.ways, at.value) == hands_making(ways, 0, [], pool.count, keep.count, at.value)
-      }
-    some(keep) => every at: whole.Whole {
+    some(keep) if keep.end == :lowest => sum.lowest.value() == keep.count and every at: Whole {
+      ways_at(sum.ways, at.value) == hands_making(ways, 0, [], pool.count, keep.count, at.value)
+    }
+    some(keep) => every at: Whole {
       sum.ways_to_roll(keep.count * ways.size - at.value)
         == hands_making(ways.reversed(), 0, [], pool.count, keep.count, at.value)
     }
@@ -220,13 +219,13 @@ proof fn counted_as_meant(sum: Tally, pool: Pool, ways: [Nat], total: Int) {
   claim sum.ways_to_roll(total) == pool_ways(pool, total)
 
   if pool.keep is some(keep) {
-    at = whole.Whole { value: index_total(pool.die, keep, total) }
+    at = Whole { value: index_total(pool.die, keep, total) }
     best_first = if keep.end == :lowest { ways } else { ways.reversed() }
     kept_pool_is_hands(pool, keep, best_first, [], [], pool.count, total)
     prove sum.ways_to_roll(total)
       == hands_making(best_first, 0, [], pool.count, keep.count, at.value)
   } else {
-    at = whole.Whole { value: total - pool.count }
+    at = Whole { value: total - pool.count }
     plain_pool_is_picks(pool, ways, [], pool.count, total)
     prove ways_at(sum.ways, at.value) == picks_making(ways, pool.count, at.value)
   }

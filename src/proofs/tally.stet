@@ -10,7 +10,7 @@ pub proof fn no_pairs_outside(first: [Nat], second: [Nat], at: Int) {
 
 // Pairing `count` picks with one more, from the indexes below `end`.
 proof fn one_more_pick(picked: [Nat], ways: [Nat], count: Int, end: Int, at: Int) {
-  require every each: whole.Whole {
+  require every each: Whole {
     ways_at(picked, each.value) == picks_making(ways, count, each.value)
   }
 
@@ -21,6 +21,6 @@ proof fn one_more_pick(picked: [Nat], ways: [Nat], count: Int, end: Int, at: Int
 
   if end == 0 { return }
   one_more_pick(picked, ways, count, end - 1, at)
-  rest = whole.Whole { value: at - (end - 1) }
+  rest = Whole { value: at - (end - 1) }
   prove ways_at(picked, rest.value) == picks_making(ways, count, rest.value)
 }

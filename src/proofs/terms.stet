@@ -4,7 +4,7 @@ part of calculator
 import ../whole
 
 spec fn counts_terms(sum: Tally, terms: [Term]) -> Bool {
-  every total: whole.Whole {
+  every total: Whole {
     sum.ways_to_roll(total.value) == ways_to_total(terms, total.value)
   }
 }
@@ -12,7 +12,7 @@ spec fn counts_terms(sum: Tally, terms: [Term]) -> Bool {
 spec fn counts_pool(tally: Tally, pool: Pool) -> Bool {
   tally.lowest.value() >= 0
     and tally.lowest.value() + tally.ways.size <= pool.count * top_value(pool.die) + 1
-    and every total: whole.Whole {
+    and every total: Whole {
       tally.ways_to_roll(total.value) == pool_ways(pool, total.value)
     }
 }
@@ -49,8 +49,8 @@ proof fn adding_a_pool(
 
   if end == 0 { return }
   adding_a_pool(sum, earlier, tally, last, pool, end - 1, total)
-  value = whole.Whole { value: end - 1 }
-  rest = whole.Whole { value: total - value.value }
+  value = Whole { value: end - 1 }
+  rest = Whole { value: total - value.value }
   prove tally.ways_to_roll(value.value) == pool_ways(pool, value.value)
   prove sum.ways_to_roll(rest.value) == ways_to_total(earlier, rest.value)
 }
@@ -77,8 +77,8 @@ proof fn subtracting_a_pool(
 
   if end == 0 { return }
   subtracting_a_pool(sum, earlier, tally, last, pool, end - 1, total)
-  value = whole.Whole { value: end - 1 }
-  rest = whole.Whole { value: total + value.value }
+  value = Whole { value: end - 1 }
+  rest = Whole { value: total + value.value }
   prove tally.ways_to_roll(value.value) == pool_ways(pool, value.value)
   prove sum.ways_to_roll(rest.value) == ways_to_total(earlier, rest.value)
 }
@@ -99,7 +99,7 @@ proof fn adding_a_term(sum: Tally, earlier: [Term], tally: Tally, last: Term, to
 
   match last.operand {
     :number(number) => {
-      rest = whole.Whole { value: total - signed(last, number) }
+      rest = Whole { value: total - signed(last, number) }
       prove sum.ways_to_roll(rest.value) == ways_to_total(earlier, rest.value)
     }
     :pool(pool) => {
