@@ -60,15 +60,7 @@ pub fn calculate(terms: [Term], limit: StateLimit) -> Odds {
   var meter = Meter {}
   tally = tally_terms(terms, edit meter)
   if needs.outcomes.to_int() != meter.outcomes { panic("the forecast of states was wrong") }
-  odds = Odds.of(tally)
-  prove every chance in odds.chances {
-    tally.ways_to_roll(chance.total.value()) == ways_to_total(terms, chance.total.value())
-  } by {
-    total = Whole { value: chance.total.value() }
-    prove tally.ways_to_roll(total.value) == ways_to_total(terms, total.value)
-  }
-
-  odds
+  Odds.of(tally)
 }
 
 pub fn TooLarge.explanation(self) -> Text {
@@ -133,7 +125,6 @@ fn tally_pool(pool: Pool, edit meter: Meter) -> Tally {
   claim sum_of(result.ways) == big.power(all_die_ways(pool.die), pool.count)
 
   die = tally_die(pool.die)
-  proof die_adds_up(die.ways, pool.die)
   meter.outcomes += die.ways.size
   sum = match pool.keep {
     none => die.repeated(pool.count, edit meter)

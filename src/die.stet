@@ -54,18 +54,7 @@ fn ways_by_face(die: Die, rerolled: Faces, if_rerolled: Int, otherwise: Int) -> 
         == if covers(rerolled.ranges[..done], at + 1) { if_rerolled } else { otherwise }
     }
 
-    for index in range.low - 1..range.high {
-      invariant every at in 0..ways.size {
-        ways[at].value()
-          == if covers(rerolled.ranges[..done], at + 1) or range.low - 1 <= at < index {
-            if_rerolled
-          } else {
-            otherwise
-          }
-      }
-
-      ways[index] = Nat.from_u64(u64(if_rerolled))
-    }
+    for index in range.low - 1..range.high { ways[index] = Nat.from_u64(u64(if_rerolled)) }
   }
 
   ways
@@ -90,7 +79,6 @@ fn explode(faces: [Nat], explosions: Int) -> List<Nat> {
 
   for done in 0..explosions {
     invariant ways.size == faces.size * (done + 1) - 1
-    invariant every at in 0..ways.size { ways[at].value() == exploded(faces, explosions, at + 1) }
 
     used = done + 1
     spec start = ways.size
@@ -103,7 +91,6 @@ fn explode(faces: [Nat], explosions: Int) -> List<Nat> {
     }
   }
 
-  proof top_face_range(faces.size, explosions, ways.size + 1)
   ways.push(faces[top])
   ways
 }

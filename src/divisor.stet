@@ -28,7 +28,6 @@ pub fn greatest_common_divisor(first: Nat, second: Nat) -> Nat {
     if Steps.from_leading_bits(larger, smaller) is some(steps) {
       (larger, smaller) = steps.apply(larger, smaller)
     } else {
-      proof remainder_keeps_factors(larger.value(), smaller.value())
       larger = (larger.div_rem(smaller) else panic("it isn't zero")).remainder
     }
   }
@@ -55,8 +54,6 @@ fn Steps.from_leading_bits(larger: Nat, smaller: Nat) -> Steps? {
   var x = bits_from(larger, shift), y = bits_from(smaller, shift)
   var a = 1, b = 0, c = 0, d = 1
   while y > 0 {
-    invariant a * d - b * c == 1
-
     times_y = x / y
     x -= times_y * y
     if x < 1 << 32 { break }
@@ -126,8 +123,6 @@ fn trimmed(take limbs: List<u64>) -> Nat {
   claim result.value() == limbs_value(old limbs)
 
   while limbs.last() == 0 {
-    invariant limbs_value(limbs) == limbs_value(old limbs)
-
     proof big.prefix_value_step(limbs, limbs.size - 1)
     _ = limbs.pop()
   }

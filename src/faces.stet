@@ -27,7 +27,6 @@ pub fn Faces.new(listed: [FaceRange]) -> Faces {
   var ranges = List<FaceRange>(), highest = 0
   sorted = listed.sorted_by(each => each.low)
   for at, range in sorted {
-    invariant are_apart(ranges) and highest >= 0
     invariant every each in ranges { each.high <= highest }
     invariant every face: Int { covers(ranges, face) == covers(sorted[..at], face) }
     invariant every later in at..sorted.size {

@@ -84,6 +84,7 @@ pub fn keep_lowest(die: Tally, count: Int, kept: Int, edit meter: Meter) -> Tall
   var finished = List.filled(kept * (die.ways.size - 1) + 1, Nat.zero())
   var higher = add_up(die.ways)
 
+  // The ways that are finished, and those that `partial` would go on to, are always all of them.
   spec problem = Problem { ways: die.ways, count, kept }
   proof problem.starts(Progress { finished, partial })
   prove every at in 0..=die.ways.size { ways_from(die.ways, at) == sum_of(die.ways[at..]) }
@@ -158,10 +159,6 @@ fn Step.new(unplaced: Int, needed: Int, ways: Nat, higher: Nat) -> Step {
   var choices = Nat.from_u64(1)  // This is the number of ways to choose which dice show the value.
   for showing in 0..needed {
     invariant exactly.size == showing and choices.value() == binomial(unplaced, showing)
-    invariant every at in 0..showing {
-      exactly[at].value() == ways_for_exactly(ways.value(), unplaced, at)
-    }
-
     invariant enough.value() == ways_for_enough(ways.value(), higher.value(), unplaced, 0, showing)
 
     proof exactly_by_formula(ways.value(), unplaced, showing)

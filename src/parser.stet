@@ -50,6 +50,7 @@ fn parse_pool(edit input: Scanner, count: Positive) -> Pool {
         fail input.error_at(start, "a pool can have only one reroll rule")
       }
 
+      // allow(slow-guard): it runs once for a pool, over the ranges that were just read.
       die.reroll = parse_reroll(edit input, sides)
     } else if input.eat_token("e") {
       if die.explosions > 0 {

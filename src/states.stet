@@ -116,8 +116,6 @@ fn choose(from: Integer, picks: Int) -> Integer {
   var ways = Integer.from_int(1)
   proof next_binomial(from.value(), 0)
   for picked in 0..picks {
-    invariant ways.value() == binomial(from.value(), picked)
-
     proof next_binomial(from.value(), picked)
     product = ways.mul(from.sub_int(picked))
     ways = product.div_rounded(Integer.from_int(picked + 1), :down) else panic("it isn't zero")

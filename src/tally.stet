@@ -90,7 +90,6 @@ pub fn Tally.plus(self, other: Tally, edit meter: Meter) -> Tally {
     }
 
     invariant sum_of(ways) == sum_of(@ways) * sum_of(other.ways[..shift])
-    invariant meter.outcomes == old meter.outcomes + @ways.size * shift
 
     extend_into(edit ways, @ways, shift, factor, edit meter)
   }
@@ -118,13 +117,12 @@ pub fn Tally.repeated(self, count: Int, edit meter: Meter) -> Tally {
 
   var sum = Tally.certain(Integer.from_int(0))
   for done in 0..count {
-    invariant sum_of(sum.ways) == big.power(sum_of(@ways), done)
-    invariant meter.outcomes == old meter.outcomes + outcomes_to_repeat(@ways.size, done)
-    invariant sum.lowest.value() == done * @lowest.value()
-    invariant sum.ways.size == done * (@ways.size - 1) + 1
+    // The sum has the ways for the rolls so far.
     invariant every at: Whole {
       ways_at(sum.ways, at.value) == picks_making(@ways, done, at.value)
     }
+
+    invariant sum.ways.size == done * (@ways.size - 1) + 1
 
     spec before = sum.ways
     sum = sum.plus(self, edit meter)

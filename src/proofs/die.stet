@@ -132,6 +132,5 @@ proof fn die_is_exploded(die: Die, settled: [Nat], value: Int) {
 pub proof fn no_value_is_out_of_range(die: Die, value: Int) {
   claim if value < 1 or value > top_value(die) { die_ways(die, value) == 0 }
 
-  settled_lower_faces_stay(die, die.sides - 1, value)
   top_face_range(die.sides, die.explosions, value)
 }

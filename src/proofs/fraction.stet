@@ -10,8 +10,6 @@ proof fn no_factor_is_left(top: Int, bottom: Int, common: Int) {
     if divides_both(factor.value, top, bottom) { factor.value == 1 }
   } by {
     larger = Whole { value: factor.value * common }
-    division_is_unique(top * common, larger.value, top / factor.value, 0)
-    division_is_unique(bottom * common, larger.value, bottom / factor.value, 0)
     prove divides_both(larger.value, common, 0)
   }
 }

@@ -2,8 +2,6 @@
 // and the ways that the partial outcomes would go on to, together, are the right ones.
 part of keep
 
-import ../whole
-
 // A die's ways, how many dice are rolled, and how many are kept.
 spec data Problem { ways: List<Nat>, count: Int, kept: Int }
 
@@ -166,28 +164,7 @@ proof fn Problem.changing_a_row(
 
   last = rows.size - 1
   if placed < last {
-    prove rows.with_item_at(placed, row)[..last] == rows[..last].with_item_at(placed, row)
     @changing_a_row(rows[..last], placed, row, value, done, new_done, at)
-  } else {
-    prove rows.with_item_at(placed, row)[..last] == rows[..last]
-    if new_done != done { @no_row_is_done(rows[..last], value, done, new_done, at) }
-  }
-}
-
-proof fn Problem.no_row_is_done(
-  self,
-  rows: [List<Nat>],
-  value: Int,
-  done: Int,
-  other: Int,
-  at: Int,
-) {
-  require done >= rows.size, other >= rows.size
-  claim @from_rows(rows, value, done, at) == @from_rows(rows, value, other, at)
-  claim @from_rows(rows, value, done, at) == @from_rows(rows, value - 1, 0, at)
-
-  if rows.size > 0 {
-    @no_row_is_done(rows[..rows.size - 1], value, done, other, at)
   }
 }
 
@@ -283,7 +260,6 @@ proof fn Problem.takes_row(
       and @with_fewer(row, placed, value, 1, at.value)
         == @from_row(row, placed, value + 1, at.value)
   } by {
-    prove @missing(before, value, placed + 1, at.value) == 0
     @changing_a_row(before.partial, placed, [], value, placed + 1, placed, at.value)
     @padding_adds_nothing(row, before.partial[placed], placed, value, at.value)
     @row_splits(row, placed, value, at.value)
@@ -340,21 +316,11 @@ proof fn Problem.puts_row_back(self, before: Progress, row: List<Nat>, placed: I
 
   spec now = Progress { ..before, partial: before.partial.with_item_at(placed, row) }
   claim @misses_nothing(now, value, placed)
-
-  prove every at: Whole { @missing(now, value, placed, at.value) == 0 } by {
-    @changing_a_row(before.partial, placed, row, value, placed, placed, at.value)
-    prove @missing(before, value, placed, at.value) == @from_row(row, placed, value + 1, at.value)
-  }
 }
 
 proof fn Problem.moves_to_next_value(self, now: Progress, value: Int) {
   require @misses_nothing(now, value, 0)
   claim @misses_nothing(now, value + 1, now.partial.size)
-
-  prove every at: Whole { @missing(now, value + 1, now.partial.size, at.value) == 0 } by {
-    @no_row_is_done(now.partial, value + 1, now.partial.size, now.partial.size, at.value)
-    prove @missing(now, value, 0, at.value) == 0
-  }
 }
 
 // With no values left, a partial outcome has no way to go on.
@@ -380,6 +346,5 @@ proof fn Problem.ends(self, now: Progress) {
     ways_at(now.finished, at.value) == hands_making(@ways, 0, [], @count, @kept, at.value)
   } by {
     @rows_end(now.partial, now.partial.size, at.value)
-    prove @missing(now, @ways.size, now.partial.size, at.value) == 0
   }
 }

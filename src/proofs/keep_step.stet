@@ -35,7 +35,6 @@ proof fn exactly_by_formula(ways: Int, free: Int, showing: Int) {
   claim ways_for_exactly(ways, free, showing) == binomial(free, showing) * big.power(ways, showing)
 
   if free <= 0 { return }
-  none_to_choose(free - 1, showing - 1)
   exactly_by_formula(ways, free - 1, showing - 1)
   exactly_by_formula(ways, free - 1, showing)
 }
@@ -94,7 +93,6 @@ proof fn least_die_is_kept(ways: [Nat], least: Int, hand: [Int], left: Int, kept
     hands_making(ways, least, inserted([least] + hand, index, :lowest), left - 1, kept, at)
       == hands_making(ways, least, inserted(hand, index, :lowest), left - 1, kept - 1, at - least)
   } by {
-    prove inserted([least] + hand, index, :lowest) == [least] + inserted(hand, index, :lowest)
     least_die_is_kept(ways, least, inserted(hand, index, :lowest), left - 1, kept, at)
   }
 }
@@ -329,7 +327,6 @@ proof fn splits_by_least_value(ways: [Nat], least: Int, free: Int, above: Int, k
       + if at == kept * least { ways_for_enough(showing, higher, free, above, kept) } else { 0 }
 
   if kept == 0 {
-    prove ways_from(ways, least) == showing + higher
     mixed_with_none_kept(ways, least, [], free, above, at)
   } else if free == 0 {
     mixed_with_none_free(ways, least, [], above, kept, at)

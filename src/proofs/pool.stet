@@ -2,8 +2,6 @@
 // means.
 part of calculator
 
-import ../whole
-
 spec fn lists_die(ways: [Nat], pool: Pool) -> Bool {
   ways.size == top_value(pool.die)
     and every at, count in ways { count.value() == die_ways(pool.die, at + 1) }
@@ -219,14 +217,9 @@ proof fn counted_as_meant(sum: Tally, pool: Pool, ways: [Nat], total: Int) {
   claim sum.ways_to_roll(total) == pool_ways(pool, total)
 
   if pool.keep is some(keep) {
-    at = Whole { value: index_total(pool.die, keep, total) }
     best_first = if keep.end == :lowest { ways } else { ways.reversed() }
     kept_pool_is_hands(pool, keep, best_first, [], [], pool.count, total)
-    prove sum.ways_to_roll(total)
-      == hands_making(best_first, 0, [], pool.count, keep.count, at.value)
   } else {
-    at = Whole { value: total - pool.count }
     plain_pool_is_picks(pool, ways, [], pool.count, total)
-    prove ways_at(sum.ways, at.value) == picks_making(ways, pool.count, at.value)
   }
 }

@@ -20,8 +20,6 @@ proof fn rows_by_formula(value: Int, kept: Int, rows: Int) {
   if rows == 0 { return }
   rows_by_formula(value, kept, rows - 1)
   next_binomial(rows, 0)
-  prove binomial(rows + 1, 2) == binomial(rows, 2) + rows
-  prove binomial(rows + 1, 3) == binomial(rows, 3) + binomial(rows, 2)
 }
 
 proof fn kept_by_formula(values: Int, kept: Int) {
@@ -34,5 +32,4 @@ proof fn kept_by_formula(values: Int, kept: Int) {
   kept_by_formula(values - 1, kept)
   rows_by_formula(values - 1, kept, kept)
   next_binomial(values - 1, 0)
-  prove binomial(values, 2) == binomial(values - 1, 2) + values - 1
 }

@@ -1,7 +1,5 @@
 part of tally
 
-import ../whole
-
 pub proof fn no_pairs_outside(first: [Nat], second: [Nat], at: Int) {
   claim if at < 0 or at >= first.size + second.size - 1 { pairs_making(first, second, at) == 0 }
 
@@ -21,6 +19,4 @@ proof fn one_more_pick(picked: [Nat], ways: [Nat], count: Int, end: Int, at: Int
 
   if end == 0 { return }
   one_more_pick(picked, ways, count, end - 1, at)
-  rest = Whole { value: at - (end - 1) }
-  prove ways_at(picked, rest.value) == picks_making(ways, count, rest.value)
 }

@@ -1,8 +1,6 @@
 // Why adding each term's tally to the sum so far gives the ways for the whole expression.
 part of calculator
 
-import ../whole
-
 spec fn counts_terms(sum: Tally, terms: [Term]) -> Bool {
   every total: Whole {
     sum.ways_to_roll(total.value) == ways_to_total(terms, total.value)
@@ -97,27 +95,11 @@ proof fn adding_a_term(sum: Tally, earlier: [Term], tally: Tally, last: Term, to
   require counts_terms(sum, earlier), counts_operand(tally, last)
   claim ways_to_total(earlier + [last], total) == ways_with_term(sum, tally, last, total)
 
-  match last.operand {
-    :number(number) => {
-      rest = Whole { value: total - signed(last, number) }
-      prove sum.ways_to_roll(rest.value) == ways_to_total(earlier, rest.value)
-    }
-    :pool(pool) => {
-      end = pool.count * top_value(pool.die) + 1
-      prove ways_to_total(earlier + [last], total)
-        == ways_with_pool_below(earlier, last, pool, end, total)
-      if last.is_subtracted {
-        subtracting_a_pool(sum, earlier, tally, last, pool, end, total)
-      } else {
-        adding_a_pool(sum, earlier, tally, last, pool, end, total)
-      }
-    }
+  :pool(pool) = last.operand else return
+  end = pool.count * top_value(pool.die) + 1
+  if last.is_subtracted {
+    subtracting_a_pool(sum, earlier, tally, last, pool, end, total)
+  } else {
+    adding_a_pool(sum, earlier, tally, last, pool, end, total)
   }
-}
-
-proof fn die_adds_up(ways: [Nat], die: Die) {
-  require every at, count in ways { count.value() == die_ways(die, at + 1) }
-  claim sum_of(ways) == range_list(1, ways.size + 1).sum(value => die_ways(die, value))
-
-  if ways.size > 0 { die_adds_up(ways[..ways.size - 1], die) }
 }
