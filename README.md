@@ -75,21 +75,39 @@ expression or the options, and 3 if the output couldn't be written. If you raise
 what your memory holds, the program may run out of it, and exit with 102.
 
 ## What's proved, and what isn't
-These are proved, for every calculation that finishes:
-- Given the number of ways to roll each total, every possible total is listed once, in order, and no
-  other is. Its probability is exactly its share of the ways, the probabilities add up to one, and
-  the average is exact.
-- Adding two independent rolls, or negating one, gives exactly the right number of ways for each
-  total.
-- An expression is refused as too large exactly when its forecast of states is over the limit, and
-  then no counting starts.
+The proofs start from the expression once it has been read, and end with the odds before they're
+printed. They compare those with src/meaning.stet, which says what an expression means by trying
+every face of every roll, and which is the file to read if you want to check what they promise.
 
-These are checked on every run, and the program stops without an answer if one fails:
+These are proved, for any expression whose calculation finishes:
+- Each probability is exactly the chance of that total, with rerolls applied first, then explosions,
+  then keeping. The probabilities add up to one, and the average is exact.
+- Every total that can be rolled is listed once, in order, and no other is.
+- Every fraction is in lowest terms.
+- A list of faces stands for just the faces in it, however its ranges overlap or are ordered.
+- An expression is refused as too large exactly when its forecast of states is over the limit, and
+  then no counting starts. The partial outcomes in that forecast are as many as the counting goes
+  through.
+
+Where the proofs stop:
+- `rr` is defined as an equal chance for each face that stands. That rerolling again and again comes
+  to this is taken as known.
+- They don't show that a calculation finishes, in time or in memory, or that it never stops at one
+  of the checks below.
+- They rely on the claims of Stet's library for long numbers.
+
+These are also checked on every run, and the program stops without an answer if one fails:
 - The forecast of partial outcomes equals the number that were really tracked.
 - The ways counted for a keep rule add up to the number of possible rolls.
-- Reducing a fraction divides both of its parts exactly.
+- While a fraction is reduced, no remainder is negative, and both of its parts are divided exactly.
 
-The rest is only tested: reading the expression, the ways that rerolls, explosions and keeping give
-to each total, the order of the rules, putting the pools together, that fractions are in lowest
-terms, the weight for long numbers, and the printing. The tests compare the whole output with a
-model that plays out every roll of small pools, and check large ones with Python's fractions.
+The rest is only tested:
+- **Reading the expression,** which includes marking a mistake, and that the order in which you
+  write the rules doesn't matter. The parser is compared with a second reader on short texts and on
+  generated typos.
+- **Printing the odds.** The whole output is compared with a model that plays out every roll of
+  small pools, written in any order of rules and with ranges, capitals and spaces. Scripts compare
+  the built program with Python's fractions, on sums of pools of up to 20 dice and on a few near the
+  limit.
+- **How many states a partial outcome counts as** when its numbers are long.
+- **That an expression within the limit gets its answer,** and that a refusal is quick.
