@@ -1,6 +1,5 @@
 // A slow model of the rules in README.md, which plays out every possible roll of a few small dice.
 // It calls none of the program's code.
-import arrays
 
 type Few = Int where 1 <= it <= 4
 type Explosions = Int where 0 <= it <= 2
@@ -206,7 +205,7 @@ test "a spelling can reorder the rules, and use ranges, capitals and spaces" {
     writes_one_die: false,
     leads_with_plus: true,
     capitals: [true; 7],
-    spaces: arrays.map([0, 1, 0, 0, 1, 0, 1, 0, 1, 0, 0], flag => flag == 1),
+    spaces: [false, true, false, false, true, false, true, false, true, false, false],
   }
 
   expect Sample { first, second: none, subtracts: false, bonus: -7 }.text(spelling)
