@@ -12,10 +12,12 @@ fn Reroll.faces(self) -> read Faces {
   }
 }
 
-// `explosions` is the most extra rolls that the die may get for showing its top face.
+// `explosions` is the most extra rolls that the die may get for showing its top face. A die that's
+// rerolled repeatedly needs a face that stands, or it would have no ways to fall.
 pub data Die { sides: Positive, reroll: Reroll? = none, explosions: Int = 0 }
   where explosions >= 0
     and (reroll is not some(rule) or rule.faces().ranges.all(range => range.high <= sides))
+    and (reroll is not some(:repeatedly(faces)) or faces.count() < sides)
 
 pub type End = highest | lowest
 pub data Keep { end: End, count: Positive }
