@@ -124,3 +124,11 @@ test "a reader that goes away ends the tool with 141" with scenarios {
     expect process.wait_for_exit(1m) == 141
   })
 }
+
+test "rolls that can't happen don't count as long numbers" with scenarios {
+  with_tool(() => {
+    expect run_command("2000d1 + d20 --max-states 3000") == run_command("2000 + d20")
+    expect run_command("d1e2000 --max-states 7000") == run_command("2001")
+    expect run_command("1000d4rr3..4kh2 --max-states 30") == run_command("1000d2kh2")
+  })
+}
