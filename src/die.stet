@@ -4,7 +4,7 @@ part proofs/die
 import big { Integer, Nat }
 import ./expression { Die }
 import ./faces { Faces, covers, faces_covered }
-import ./meaning { die_ways, faces_of, top_value, ways_to_explode, ways_to_settle }
+import ./meaning { all_die_ways, die_ways, faces_of, top_value, ways_to_explode, ways_to_settle }
 import ./tally { Tally, ways_at }
 
 // The reroll comes first, and the face that it settles on decides whether the die explodes.

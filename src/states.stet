@@ -1,12 +1,13 @@
 // Works out how many states an expression needs, by formula, so that it takes no time however large
 // the expression is. The formulas are proved to follow the loops in die, tally and keep.
-part proofs/states
+part proofs/bits, proofs/states
 
 import big { Integer }
 import ./binomial { binomial, next_binomial }
+import ./die { count_die_ways }
 import ./expression { Die, Pool, Term }
 import ./keep { outcomes_in_last_rows, outcomes_to_keep }
-import ./meaning { top_value }
+import ./meaning { all_die_ways, all_ways, top_value }
 import ./tally { outcomes_to_repeat }
 
 // A partial outcome whose count of ways fits in this many bits is one state.
@@ -55,10 +56,33 @@ pub spec fn outcomes_in(terms: [Term]) -> Int {
     + if last.operand is :pool(pool) { outcomes_in_pool(pool) } else { 0 }
 }
 
+// A keep rule also counts the ways to choose among its dice, which are up to 2 for each die, even
+// if a die has only one way to fall.
+pub spec fn largest_die_count(pool: Pool) -> Int {
+  max(all_die_ways(pool.die), if pool.keep is none { 1 } else { 2 })
+}
+
+// The ways for all of the dice to fall, with that allowance for keep rules.
+pub spec fn largest_count(terms: [Term]) -> Int {
+  last = terms.last() else return 1
+  earlier = largest_count(terms[..terms.size - 1])
+  :pool(pool) = last.operand else return earlier
+  earlier * big.power(largest_die_count(pool), pool.count)
+}
+
+// Whether `bits` is at least the base-2 logarithm of `count`, and at most twice that.
+pub spec fn is_length_of(bits: Int, count: Int) -> Bool {
+  bits >= 0 and 1 <= count <= big.power(2, bits) <= count * count
+}
+
 pub fn Needs.of(terms: [Term]) -> Needs {
   claim result.outcomes.value() == outcomes_in(terms)
 
-  var outcomes = Integer.from_int(0), bits = Integer.from_int(0), totals = Integer.from_int(1)
+  // Long numbers never pass as short ones, and short ones are never the reason for a refusal.
+  claim all_ways(terms) <= largest_count(terms)
+  claim is_length_of(result.bits.value(), largest_count(terms))
+
+  var outcomes = Integer.from_int(0), totals = Integer.from_int(1)
   for done, term in terms {
     invariant outcomes.value() == outcomes_in(terms[..done])
     invariant totals.value() == sum_totals(terms[..done])
@@ -72,10 +96,9 @@ pub fn Needs.of(terms: [Term]) -> Needs {
     spread = die_values(pool.die).sub_int(1).mul_int(pool.keep?.count else pool.count)
     outcomes = outcomes.add(pool_outcomes(pool)).add(totals.mul(spread.add_int(1)))
     totals = totals.add(spread)
-    bits = bits.add(die_bits(pool.die).mul_int(pool.count))
   }
 
-  Needs { outcomes, bits }
+  Needs { outcomes, bits: bits_in(terms) }
 }
 
 // The values from 1 to the die's highest, including any that can't come up.
@@ -83,7 +106,35 @@ fn die_values(die: Die) -> Integer {
   Integer.from_int(die.explosions).add_int(1).mul_int(die.sides)
 }
 
+fn bits_in(terms: [Term]) -> Integer {
+  claim all_ways(terms) <= largest_count(terms)
+  claim is_length_of(result.value(), largest_count(terms))
+
+  var bits = Integer.from_int(0)
+  for done, term in terms {
+    invariant 0 <= all_ways(terms[..done]) <= largest_count(terms[..done])
+    invariant is_length_of(bits.value(), largest_count(terms[..done]))
+
+    :pool(pool) = term.operand else continue
+    per_die = die_bits(pool.die)
+    proof count_die_ways(pool.die)
+    proof powers_in_order(all_die_ways(pool.die), largest_die_count(pool), pool.count)
+    proof lengths_add(
+      bits.value(),
+      largest_count(terms[..done]),
+      per_die.value(),
+      largest_die_count(pool),
+      pool.count,
+    )
+    bits = bits.add(per_die.mul_int(pool.count))
+  }
+
+  bits
+}
+
 fn die_bits(die: Die) -> Integer {
+  claim is_length_of(result.value(), all_die_ways(die))
+
   rolls = Integer.from_int(die.explosions).add_int(if die.reroll is some(:once(_)) { 2 } else { 1 })
   rolls.mul_int(max(die.sides - 1, 1).bit_width())
 }

@@ -134,3 +134,91 @@ pub proof fn no_value_is_out_of_range(die: Die, value: Int) {
 
   top_face_range(die.sides, die.explosions, value)
 }
+
+// The ways for a die to settle on one of the faces up to `last`.
+pub spec fn settled_ways(die: Die, last: Int) -> Int {
+  faces_of(last).sum(face => ways_to_settle(die, face))
+}
+
+// Each way to settle goes on in as many ways as the extra rolls can fall.
+pub proof fn count_die_ways(die: Die) {
+  spec settled = settled_ways(die, die.sides)
+  claim all_die_ways(die) == settled * big.power(die.sides, die.explosions)
+  claim settled == match die.reroll {
+    none => die.sides
+    some(:once(_)) => die.sides * die.sides
+    some(:repeatedly(faces)) => die.sides - faces_covered(faces.ranges, die.sides)
+  }
+
+  count_settled_ways(die, die.sides)
+  count_values_up_to(die, top_value(die))
+  count_top_face_ways(die.sides, die.explosions)
+}
+
+proof fn count_settled_ways(die: Die, last: Int) {
+  require 0 <= last <= die.sides
+  decreases last
+  claim settled_ways(die, last) == match die.reroll {
+    none => last
+    some(:once(faces)) => last * faces_covered(faces.ranges, die.sides)
+      + (last - faces_covered(faces.ranges, last)) * die.sides
+    some(:repeatedly(faces)) => last - faces_covered(faces.ranges, last)
+  }
+
+  if last == 0 { return }
+  count_settled_ways(die, last - 1)
+  if die.reroll is some(:once(faces)) { settles_after_one_reroll(die, faces, last) }
+}
+
+// The ways for the top face to end as one of the values up to `last`.
+spec fn top_face_ways(sides: Int, extra: Int, last: Int) -> Int {
+  range_list(1, last + 1).sum(value => ways_to_explode(sides, sides, extra, value))
+}
+
+proof fn count_values_up_to(die: Die, last: Int) {
+  require last >= 0
+  decreases last
+  claim range_list(1, last + 1).sum(value => die_ways(die, value))
+    == ways_to_settle(die, die.sides) * top_face_ways(die.sides, die.explosions, last)
+      + settled_ways(die, min(last, die.sides - 1)) * big.power(die.sides, die.explosions)
+
+  if last == 0 { return }
+  count_values_up_to(die, last - 1)
+  settled_lower_faces_stay(die, die.sides - 1, last)
+
+  spec from_top = ways_to_explode(die.sides, die.sides, die.explosions, last)
+  spec from_lower = if last < die.sides { ways_to_settle(die, last) } else { 0 }
+  prove die_ways(die, last)
+    == ways_to_settle(die, die.sides) * from_top + from_lower * big.power(die.sides, die.explosions)
+  prove top_face_ways(die.sides, die.explosions, last)
+    == top_face_ways(die.sides, die.explosions, last - 1) + from_top
+  prove settled_ways(die, min(last, die.sides - 1))
+    == settled_ways(die, min(last - 1, die.sides - 1)) + from_lower
+}
+
+proof fn count_top_face_ways(sides: Int, extra: Int) {
+  require sides >= 1, extra >= 0
+  decreases extra
+  claim top_face_ways(sides, extra, sides * (extra + 1)) == big.power(sides, extra)
+
+  top_face_ways_up_to(sides, extra, sides * (extra + 1))
+  if extra > 0 { count_top_face_ways(sides, extra - 1) }
+}
+
+proof fn top_face_ways_up_to(sides: Int, extra: Int, last: Int) {
+  require sides >= 1, extra >= 0, last >= 0
+  decreases last
+  claim top_face_ways(sides, extra, last)
+    == if extra == 0 {
+      if last < sides { 0 } else { 1 }
+    } else {
+      top_face_ways(sides, extra - 1, max(last - sides, 0))
+        + max(min(last - sides, sides - 1), 0) * big.power(sides, extra - 1)
+    }
+
+  if last == 0 { return }
+  top_face_ways_up_to(sides, extra, last - 1)
+  if extra == 0 { return }
+  top_face_explodes(sides, extra, last)
+  top_face_range(sides, extra - 1, last - sides)
+}
