@@ -60,6 +60,8 @@ that keeps some dice is counted a value at a time, by how many dice show that va
 A *state* is one partial outcome on the way: a value of a die, or a running total together with one
 way to continue it. Long numbers are slower to work with, so if the number of possible rolls may
 have more than 1,000 bits, each partial outcome counts as (bits / 1,000)² states, rounded up.
+Each roll adds a whole number of bits: 3 for a d6, 1 for `d6rr1..4` and none for a d1. Under a keep
+rule a die adds at least 1, since the ways to choose among the dice are counted too.
 
 The states are worked out by formula first, so an expression that needs too many is refused at once.
 The limit is 5,000,000 unless you pass `--max-states`. That's enough for `400d6`, `30d100` or

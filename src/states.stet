@@ -4,8 +4,8 @@ part proofs/bits, proofs/states
 
 import big { Integer }
 import ./binomial { binomial, next_binomial }
-import ./die { count_die_ways }
-import ./expression { Die, Pool, Term }
+import ./die { count_die_ways, settled_ways }
+import ./expression { Die, Pool, Positive, Term }
 import ./keep { outcomes_in_last_rows, outcomes_to_keep }
 import ./meaning { all_die_ways, all_ways, top_value }
 import ./tally { outcomes_to_repeat }
@@ -116,7 +116,7 @@ fn bits_in(terms: [Term]) -> Integer {
     invariant is_length_of(bits.value(), largest_count(terms[..done]))
 
     :pool(pool) = term.operand else continue
-    per_die = die_bits(pool.die)
+    per_die = bits_per_die(pool)
     proof count_die_ways(pool.die)
     proof powers_in_order(all_die_ways(pool.die), largest_die_count(pool), pool.count)
     proof lengths_add(
@@ -132,11 +132,38 @@ fn bits_in(terms: [Term]) -> Integer {
   bits
 }
 
+fn bits_per_die(pool: Pool) -> Integer {
+  claim is_length_of(result.value(), largest_die_count(pool))
+
+  bits = die_bits(pool.die)
+  if pool.keep is not none and bits.is_zero() { Integer.from_int(1) } else { bits }
+}
+
 fn die_bits(die: Die) -> Integer {
   claim is_length_of(result.value(), all_die_ways(die))
 
-  rolls = Integer.from_int(die.explosions).add_int(if die.reroll is some(:once(_)) { 2 } else { 1 })
-  rolls.mul_int(max(die.sides - 1, 1).bit_width())
+  per_roll = roll_bits(die.sides)
+  settling = match die.reroll {
+    none => per_roll
+    some(:once(_)) => 2 * per_roll
+    some(:repeatedly(faces)) => roll_bits(die.sides - faces.count())
+  }
+
+  proof count_die_ways(die)
+  proof lengths_add(per_roll, die.sides, per_roll, die.sides, 1)
+  prove is_length_of(settling, settled_ways(die, die.sides))
+  proof lengths_add(settling, settled_ways(die, die.sides), per_roll, die.sides, die.explosions)
+  Integer.from_int(die.explosions).mul_int(per_roll).add_int(settling)
+}
+
+// The bits that it takes to tell this many faces apart.
+fn roll_bits(faces: Positive) -> Int {
+  claim result <= 63 and is_length_of(result, faces)
+
+  bits = (faces - 1).bit_width()
+  proof big.power_of_two_is_shift(bits)
+  prove faces <= 1 << bits < 2 * faces
+  bits
 }
 
 fn pool_outcomes(pool: Pool) -> Integer {

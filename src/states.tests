@@ -1,6 +1,7 @@
 import ./parser
 
 fn states(text: Str) -> Text { "{Needs.of(parser.parse(text)).states()}" }
+fn bits(text: Str) -> Int? { Needs.of(parser.parse(text)).bits.to_int() }
 
 test "small expressions need the states that can be counted by hand" {
   expect states("5") == "1"
@@ -17,4 +18,18 @@ test "a long count weighs the square of its thousands of bits, rounded up" {
   expect states("10000d2kh1") == "600"
   expect states("5000d2ro1kh1") == "600"
   expect states("5000d2kh1+5000d2kl1") == "1400"
+}
+
+test "each roll counts for the whole bits of the faces that it can end on" {
+  expect bits("7") == 0
+  expect bits("10d8") == 30
+  expect bits("10d9") == 40
+  expect bits("10d8ro1..6") == 60
+  expect bits("10d8rr1..6") == 10
+  expect bits("10d8rr1..6e2") == 70
+  expect bits("10d1e5 - 10d8rr1..7") == 0
+}
+
+test "a die under a keep rule counts for at least a bit" {
+  expect bits(each("10d1kh5", "10d8rr1..7kl5", "10d2kh5")) == 10
 }

@@ -58,6 +58,12 @@ assert odds("12d4ro1e1kl5") == keep_by_listing(die, 12, lambda hand: sum(hand[:5
 for expression in ["400d6", "30d100", "100d6kh95", "40d20kh35", "d6e1000"]:
     odds(expression)
 
+# These have short numbers, however many rolls they take.
+assert odds("4999998d1") == {4999998: 1}
+assert odds("d1e1666665") == {1666666: 1}
+assert odds("2000d1 + 100d20") == odds("2000 + 100d20")
+assert odds("10000d20rr1..18kh10") == odds("10000d2kh10 + 180")
+
 # This is the largest single die that the default limit allows.
 lines = run("d1666666").stdout.splitlines()
 assert lines[1:-1] == [f"{face:7}  1/1666666" for face in range(1, 1666667)]
