@@ -24,6 +24,16 @@ pub fn calculate(terms: [Term], limit: StateLimit) -> Odds {
   spec is_too_large = Needs.of(terms).states().value() > limit
   claim fails == is_too_large
 
+  // While the numbers are short, a state is just a partial outcome, as the spec has it. One with
+  // too many of those is refused whatever its numbers are.
+  claim if outcomes_in(terms) > limit { fails }
+  claim if Needs.of(terms).bits.value() <= 1_000 { fails == (outcomes_in(terms) > limit) }
+
+  // A refusal reports the states that it was refused for, so the limit that it suggests is enough.
+  claim if fails TooLarge(refusal) {
+    refusal.limit == limit and refusal.needs.states().value() == Needs.of(terms).states().value()
+  }
+
   // A refusal is prompt, because it comes before any counting.
   claim if is_too_large { tally_terms never called }
 

@@ -27,7 +27,11 @@ pub fn Needs.states_per_outcome(self) -> Integer {
   if weight.is_zero() { Integer.from_int(1) } else { weight }
 }
 
-pub fn Needs.states(self) -> Integer { @outcomes.mul(@states_per_outcome()) }
+pub fn Needs.states(self) -> Integer {
+  claim result.value() == @outcomes.value() * @states_per_outcome().value()
+
+  @outcomes.mul(@states_per_outcome())
+}
 
 // The totals that a term's tally has room for.
 pub spec fn term_totals(term: Term) -> Int {
