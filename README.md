@@ -86,14 +86,14 @@ These are proved, for any expression whose calculation finishes:
   then keeping. The probabilities add up to one, and the average is exact.
 - Every total that can be rolled is listed once, in order, and no other is.
 - Every fraction is in lowest terms.
+- `rr` is counted as an equal chance for each face that stands, and those are the only chances that
+  fit its rule: that the first roll either stands or starts the die again.
 - A list of faces stands for just the faces in it, however its ranges overlap or are ordered.
 - An expression is refused as too large exactly when its forecast of states is over the limit, and
   then no counting starts. The partial outcomes in that forecast are as many as the counting goes
   through.
 
 Where the proofs stop:
-- `rr` is defined as an equal chance for each face that stands. That rerolling again and again comes
-  to this is taken as known.
 - They don't show that a calculation finishes, in time or in memory, or that it never stops at one
   of the checks below.
 - They rely on the claims of Stet's library for long numbers.

@@ -16,7 +16,8 @@ pub spec fn ways_to_settle(die: Die, face: Int) -> Int {
       faces_of(die.sides).count(second => face == if rerolled.has(first) { second } else { first })
     })
 
-    // Only the last roll matters, and it can be any face that stands.
+    // Only the last roll matters, and it can be any face that stands. `rerolling_comes_to_this`, in
+    // proofs/die.stet, shows that no other chances fit the rule.
     some(:repeatedly(rerolled)) => if rerolled.has(face) { 0 } else { 1 }
   }
 }

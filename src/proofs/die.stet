@@ -222,3 +222,33 @@ proof fn top_face_ways_up_to(sides: Int, extra: Int, last: Int) {
   top_face_explodes(sides, extra, last)
   top_face_range(sides, extra - 1, last - sides)
 }
+
+// With `rr`, the first roll either stands, or the die starts again with the same chances. So if
+// `top / bottom` is the chance to settle on `face`, it's the average of its chances after each
+// first roll. The chance that `ways_to_settle` gives is the only one that is.
+pub proof fn rerolling_comes_to_this(die: Die, rerolled: Faces, face: Int, top: Int, bottom: Int) {
+  require die.reroll == :repeatedly(rerolled), 1 <= face <= die.sides, bottom > 0
+
+  spec all = settled_ways(die, die.sides)
+  spec is_average = top * die.sides == after_first_rolls(rerolled, die.sides, face, top, bottom)
+  claim all > 0 and is_average == (top * all == ways_to_settle(die, face) * bottom)
+
+  count_die_ways(die)
+  add_up_first_rolls(rerolled, die.sides, face, top, bottom)
+}
+
+// Adds up the chance of `face` after each first roll up to `last`, as numerators over `bottom`.
+pub spec fn after_first_rolls(rerolled: Faces, last: Int, face: Int, top: Int, bottom: Int) -> Int {
+  faces_of(last)
+    .sum(first => if rerolled.has(first) { top } else if first == face { bottom } else { 0 })
+}
+
+proof fn add_up_first_rolls(rerolled: Faces, last: Int, face: Int, top: Int, bottom: Int) {
+  require last >= 0, face >= 1
+  decreases last
+  claim after_first_rolls(rerolled, last, face, top, bottom)
+    == faces_covered(rerolled.ranges, last) * top
+      + if rerolled.has(face) or face > last { 0 } else { bottom }
+
+  if last > 0 { add_up_first_rolls(rerolled, last - 1, face, top, bottom) }
+}
