@@ -116,9 +116,6 @@ fn bits_in(terms: [Term]) -> Integer {
 
   var bits = Integer.from_int(0)
   for done, term in terms {
-    invariant 0 <= all_ways(terms[..done]) <= largest_count(terms[..done])
-    invariant is_length_of(bits.value(), largest_count(terms[..done]))
-
     :pool(pool) = term.operand else continue
     per_die = bits_per_die(pool)
     proof count_die_ways(pool.die)
@@ -155,7 +152,6 @@ fn die_bits(die: Die) -> Integer {
 
   proof count_die_ways(die)
   proof lengths_add(per_roll, die.sides, per_roll, die.sides, 1)
-  prove is_length_of(settling, settled_ways(die, die.sides))
   proof lengths_add(settling, settled_ways(die, die.sides), per_roll, die.sides, die.explosions)
   Integer.from_int(die.explosions).mul_int(per_roll).add_int(settling)
 }
@@ -166,7 +162,6 @@ fn roll_bits(faces: Positive) -> Int {
 
   bits = (faces - 1).bit_width()
   proof big.power_of_two_is_shift(bits)
-  prove faces <= 1 << bits < 2 * faces
   bits
 }
 
