@@ -4,8 +4,13 @@
 - **Do long numbers count against the state limit?** The spec wants exact answers however long the
   fractions grow, and also a prompt refusal of what's too large. `1000000000d6kh1` has only a few
   partial outcomes, but each has a count with hundreds of millions of digits. We decided that such
-  a state counts as many. There's no separate limit on digits, so a higher state limit always lets
-  the expression through.
+  a state counts as many. The price is that some quick expressions are refused: `2000d6kh1` tracks
+  18 partial outcomes but needs 648 states, and `1000000000d6kh1` is over even the highest limit.
+  The alternative is to count only partial outcomes, and have a separate limit on digits.
+- **Should an expression that's probably a typo be refused?** `2d6ro1-2` subtracts 2, though its
+  writer may have meant the faces `1..2`, and `d20 + 5 d6` adds `5d6`, though a `+` may be missing.
+  Both are answered. The alternatives are to refuse them unless they're spaced another way, or to
+  print how the expression was read above its odds.
 - **May the output have percentages?** The spec says that nothing is approximated, so we print no
   rounded number at all.
 
@@ -17,7 +22,7 @@
 5. Rerolls apply first, then explosions, then keeping, whatever order I write them in.
 6. If my expression needs more states than my limit, I'm told why before any counting starts. If it
    doesn't, I get my answer.
-7. If I mistype an expression, I'm told where, and never get the odds of something else.
+7. If what I type isn't an expression, I'm told where, and never get the odds of something else.
 
 ## Other rules that a user would notice
 - A whole number has no denominator, so a certain total's probability is `1`.

@@ -42,6 +42,8 @@ An expression adds and subtracts pools and whole numbers, as in `2d20kh1 + 5 - d
 Faces are numbers and ranges with commas between them, as in `1..3,6`. A pool can have one reroll
 rule, one explode rule and one keep rule. Capitals are fine, and so are spaces between the parts.
 
+A dash always subtracts, so `2d6ro1-2` is `2d6ro1` minus 2. A space never adds, so `5 d6` is `5d6`.
+
 ### The order of the rules
 However you write them, they apply in this order:
 
@@ -65,7 +67,8 @@ rule a die adds at least 1, since the ways to choose among the dice are counted 
 
 The states are worked out by formula first, so an expression that needs too many is refused at once.
 The limit is 5,000,000 unless you pass `--max-states`. That's enough for `400d6`, `30d100` or
-`100d6kh50`, each of which takes well under a second.
+`100d6kh50`, each of which takes well under a second. An answer with over a million long fractions
+takes much more: `47d1666666kl1` prints about 1 GB, and needs nearly as much memory.
 
     $ dice 4d6ro1kh3 --max-states 100
     dice: this expression needs 118 states, and the limit is 100
@@ -73,8 +76,9 @@ The limit is 5,000,000 unless you pass `--max-states`. That's enough for `400d6`
       Use fewer dice, sides or explosions, or pass --max-states 118.
 
 The exit code is 0 for an answer, 1 for an expression that's too large, 2 for a mistake in the
-expression or the options, and 3 if the output couldn't be written. If you raise the limit beyond
-what your memory holds, the program may run out of it, and exit with 102.
+expression or the options, and 3 if the output couldn't be written. A closed pipe, as with `| head`,
+ends it quietly with 141. If you raise the limit beyond what your memory holds, the program may run
+out of it, and exit with 102.
 
 ## What's proved, and what isn't
 The proofs start from the expression once it has been read, and end with the odds before they're
@@ -91,7 +95,10 @@ These are proved, for any expression whose calculation finishes:
 - A list of faces stands for just the faces in it, however its ranges overlap or are ordered.
 - An expression is refused as too large exactly when its forecast of states is over the limit, and
   then no counting starts. The partial outcomes in that forecast are as many as the counting goes
-  through.
+  through, and a refusal carries the number of states that it was refused for.
+- Each partial outcome counts as the states that the formula above gives. The bits in it are enough
+  for the number of possible rolls, and at most twice as many as that takes. For this, a die under a
+  keep rule counts as having at least two ways to fall.
 
 Where the proofs stop:
 - They don't show that a calculation finishes, in time or in memory, or that it never stops at one
@@ -111,5 +118,8 @@ The rest is only tested:
   small pools, written in any order of rules and with ranges, capitals and spaces. Scripts compare
   the built program with Python's fractions, on sums of pools of up to 20 dice and on a few near the
   limit.
-- **How many states a partial outcome counts as** when its numbers are long.
+- **The exact number of bits** that each roll adds, within the proved bounds.
 - **That an expression within the limit gets its answer,** and that a refusal is quick.
+
+Run the proofs with `stet prove`, and the tests with `stet test --scripts`, which needs Python 3.9
+or later.
