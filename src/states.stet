@@ -82,7 +82,7 @@ pub spec fn is_length_of(bits: Int, count: Int) -> Bool {
 pub fn Needs.of(terms: [Term]) -> Needs {
   claim result.outcomes.value() == outcomes_in(terms)
 
-  // Long numbers never pass as short ones, and short ones are never the reason for a refusal.
+  // The bits are enough for all of the ways, and at most twice what the largest count takes.
   claim all_ways(terms) <= largest_count(terms)
   claim is_length_of(result.bits.value(), largest_count(terms))
 
