@@ -71,6 +71,67 @@ test "a mistake is marked, and no odds are printed" with scenarios {
   })
 }
 
+test "a range of faces that's written with a dash is refused" with scenarios {
+  stderr = """
+    dice: a range of faces is written with "..", and to subtract, put a space before the dash
+      2d6ro1-2
+            ^
+
+    """
+
+  with_tool(() => {
+    expect run_command("2d6ro1-2") == CommandResult { exit_code: 2, stderr }
+
+    refusal = run_command(each("d20rr1-4", "4d6ro1,2-3kh3", "2d6ro1-1d4", "3 + 4D6RR1,2-3KH3"))
+    expect refusal.exit_code == 2 and refusal.stdout == "" and refusal.stderr.contains("range")
+  })
+}
+
+test "a dash subtracts after a space, before a die or after another rule" with scenarios {
+  after_space = """
+    total  probability
+        0  1/1296
+        1  7/648
+        2  7/144
+        3  7/81
+        4  161/1296
+        5  35/216
+        6  245/1296
+        7  49/324
+        8  49/432
+        9  49/648
+       10  49/1296
+    average: 35/6 = 5 + 5/6
+
+    """
+
+  before_die = """
+    total  probability
+        0  1/6
+        1  1/3
+        2  1/3
+        3  1/6
+    average: 3/2 = 1 + 1/2
+
+    """
+
+  after_keep = """
+    total  probability
+       -1  1/256
+        0  35/256
+        1  85/256
+        2  135/256
+    average: 177/128 = 1 + 49/128
+
+    """
+
+  with_tool(() => {
+    expect run_command("2d6ro1 -2") == CommandResult { stdout: after_space }
+    expect run_command("d4rr1-d2") == CommandResult { stdout: before_die }
+    expect run_command("2d4ro1kh1-2") == CommandResult { stdout: after_keep }
+  })
+}
+
 test "two dashes may come before the expression, but are a mistake inside it" with scenarios {
   stderr = """
     dice: expected dice such as 2d6, or a number

@@ -44,6 +44,14 @@ test "a reroll has to name real faces, and has to end" {
     == "22: rerolling every face would never end"
 }
 
+test "a dash subtracts unless it's directly between a face and a digit" {
+  expect parse(each("2d6ro1 -2", "2d6ro1- 2", "2d6ro1\t-2")) == parse("2d6ro1 - 2")
+  expect parse("2d6ro1-d4") == parse("2d6ro1 - d4")
+  expect parse("4d6ro1kh3-2") == parse("4d6ro1kh3 - 2")
+  expect parse("4d6ro1e3-2") == parse("4d6ro1e3 - 2")
+  expect parse("2d6-2") == parse("2d6 - 2")
+}
+
 test "explosions need one stated bound" {
   expect mistake("d6e") == "3: expected the number of times that a die may explode"
   expect mistake("d6e0") == "3: the number of times that a die may explode can't be 0"
