@@ -82,8 +82,29 @@ test "a range of faces that's written with a dash is refused" with scenarios {
   with_tool(() => {
     expect run_command("2d6ro1-2") == CommandResult { exit_code: 2, stderr }
 
-    refusal = run_command(each("d20rr1-4", "4d6ro1,2-3kh3", "2d6ro1-1d4", "3 + 4D6RR1,2-3KH3"))
-    expect refusal.exit_code == 2 and refusal.stdout == "" and refusal.stderr.contains("range")
+    outcome = run_command(each("d20rr1-4", "4d6ro1,2-3kh3", "2d6ro1-1d4", "3 + 4D6RR1,2-3KH3"))
+    expect outcome.exit_code == 2 and outcome.stdout == "" and outcome.stderr.contains("range")
+  })
+}
+
+// What the command gives for a mistake that comes just after `before`.
+fn refusal(message: Str, before: Str, rest: Str) -> CommandResult {
+  shown = before.trim_start()
+  stderr = "dice: {message}\n  {shown}{rest}\n  {" ".repeat(shown.size)}^\n"
+  CommandResult { exit_code: 2, stderr }
+}
+
+test "a dash and a digit after any face are marked, whatever else the expression has" (
+  sample: Sample,
+  spelling: Spelling,
+  number: u8,
+) with scenarios {
+  message = `a range of faces is written with "..", and to subtract, put a space before the dash`
+  with_tool(() => {
+    for (before, after) in sample.cuts_after_faces(spelling) {
+      rest = "-{number}{after}"
+      expect run_command(before + rest) == refusal(message, before, rest)
+    }
   })
 }
 

@@ -87,7 +87,7 @@ fn SamplePool.parts(self, spelling: Spelling) -> List<Text> {
   parts
 }
 
-pub fn Sample.text(self, spelling: Spelling) -> Text {
+fn Sample.parts(self, spelling: Spelling) -> List<Text> {
   var parts = @first.parts(spelling)
   if spelling.leads_with_plus { parts.insert(0, "+") }
   if @second is some(pool) {
@@ -96,14 +96,45 @@ pub fn Sample.text(self, spelling: Spelling) -> Text {
   }
 
   parts.append([if @bonus < 0 { "-" } else { "+" }, "{Int(@bonus).abs()}"])
+  parts
+}
 
-  var text = ""
-  for at, part in parts {
-    if spelling.spaces[at % spelling.spaces.size] { text += " " }
-    text += if spelling.capitals[at % spelling.capitals.size] { part.upper_ascii() } else { part }
+fn is_number(part: Str) -> Bool { part[0].is_digit() }
+
+fn is_face(parts: [Text], at: Int) -> Bool { parts.get(at - 1) is some("ro" | "rr" | "," | "..") }
+
+fn Spelling.wants_space(self, at: Int) -> Bool { @spaces[at % @spaces.size] }
+
+// A dash between a face and a number needs a space on one side.
+fn Spelling.has_space_before(self, parts: [Text], at: Int) -> Bool {
+  is_like_range = parts[at] == "-" and is_face(parts, at - 1) and is_number(parts[at + 1])
+  @wants_space(at) or (is_like_range and not @wants_space(at + 1))
+}
+
+// Returns each part as it's written, with any space before it.
+fn Spelling.write(self, parts: [Text]) -> List<Text> {
+  List.filled_by(parts.size, at => {
+    part = if @capitals[at % @capitals.size] { parts[at].upper_ascii() } else { parts[at] }
+    if @has_space_before(parts, at) { " {part}" } else { part }
+  })
+}
+
+pub fn Sample.text(self, spelling: Spelling) -> Text { spelling.write(@parts(spelling)).join("") }
+
+// Returns the text, cut in two before each part that `is_cut` chooses.
+fn Spelling.cuts(self, parts: [Text], is_cut: fn(Int) -> Bool) -> List<(Text, Text)> {
+  written = @write(parts)
+  var cuts = List<(Text, Text)>()
+  for at in 1..parts.size {
+    if is_cut(at) { cuts.push((written[..at].join(""), written[at..].join(""))) }
   }
 
-  text
+  cuts
+}
+
+pub fn Sample.cuts_after_faces(self, spelling: Spelling) -> List<(Text, Text)> {
+  parts = @parts(spelling)
+  spelling.cuts(parts, at => is_face(parts, at - 1))
 }
 
 // Every list of `length` numbers from `choices`.

@@ -9,6 +9,8 @@ pub type Reading = terms(List<Term>) | mistake(Int)
 type Kind = number | sign | dice | reroll | explode | keep | dots | comma | half_rule | other | end
 data Token { kind: Kind, text: Text, at: Int }
 
+fn Token.touches(self, next: Token) -> Bool { @at + @text.size == next.at }
+
 table kind_of(text: Str) -> Kind {
   "+" or "-"   => :sign
   "d"          => :dice
@@ -110,6 +112,11 @@ pub fn read_expression(text: Str) -> Reading {
     continues_faces = token.kind == :comma or (token.kind == :dots and place == :low)
     if place is :low | :high and not continues_faces and draft.rerolls_forever() {
       return :mistake(draft.faces_at)
+    }
+
+    if place is :low | :high and token.text == "-" and all[index - 1].touches(token) {
+      following = all[index + 1]
+      if following.kind == :number and token.touches(following) { return :mistake(token.at) }
     }
 
     is_rule = token.kind is :reroll | :explode | :keep | :half_rule
