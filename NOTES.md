@@ -22,7 +22,8 @@
 5. Rerolls apply first, then explosions, then keeping, whatever order I write them in.
 6. If my expression needs more states than my limit, I'm told why before any counting starts. If it
    doesn't, I get my answer.
-7. If what I type isn't an expression, I'm told where, and never get the odds of something else.
+7. If what I type isn't an expression, or has a dash directly between a reroll's face and a digit,
+   I'm told where, and never get the odds of something else.
 
 ## Other rules that a user would notice
 - A whole number has no denominator, so a certain total's probability is `1`.

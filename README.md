@@ -42,7 +42,11 @@ An expression adds and subtracts pools and whole numbers, as in `2d20kh1 + 5 - d
 Faces are numbers and ranges with commas between them, as in `1..3,6`. A pool can have one reroll
 rule, one explode rule and one keep rule. Capitals are fine, and so are spaces between the parts.
 
-A dash always subtracts, so `2d6ro1-2` is `2d6ro1` minus 2. A space never adds, so `5 d6` is `5d6`.
+A dash is a mistake if a face of a reroll rule comes directly before it and a digit directly after
+it, as in `2d6ro1-2`. Write `2d6ro1..2` for the range, or `2d6ro1 -2` to subtract. Every other dash
+subtracts, as in `2d6ro1-d4` and `4d6ro1kh3-2`.
+
+A space never adds, so `5 d6` is `5d6`.
 
 ### The order of the rules
 However you write them, they apply in this order:

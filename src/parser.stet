@@ -5,6 +5,9 @@
 //     rule       = ("ro" | "rr") faces | "e" number | ("kh" | "kl") number
 //     faces      = range {"," range}
 //     range      = number [".." number]
+//
+// A dash directly between a face and a digit, as in "2d6ro1-2", is refused, since it may be meant
+// as a range.
 import scan { Scanner }
 import ./expression { Die, End, Keep, Operand, Pool, Positive, Reroll, Term }
 import ./faces { FaceRange, Faces }
@@ -52,6 +55,11 @@ fn parse_pool(edit input: Scanner, count: Positive) -> Pool {
 
       // allow(slow-guard): it runs once for a pool, over the ranges that were just read.
       die.reroll = parse_reroll(edit input, sides)
+      if is_at_dash_between_digits(input) {
+        fail input.error(
+          `a range of faces is written with "..", and to subtract, put a space before the dash`
+        )
+      }
     } else if input.eat_token("e") {
       if die.explosions > 0 {
         fail input.error_at(start, "a pool can have only one explode rule")
@@ -139,6 +147,11 @@ fn parse_number(edit input: Scanner, meaning: Str) -> Int {
   if word.is_empty() { fail input.error("expected {meaning}") }
 
   word.to_int() else fail input.error_at(start, "a number can't be above {Int.max_value()}")
+}
+
+fn is_at_dash_between_digits(input: Scanner) -> Bool {
+  input.text.bytes[..input.offset()].last() is some('0'..='9')
+    and input.rest.bytes is ['-', '0'..='9', ..]
 }
 
 // Skips any spaces, and returns the offset of what follows them.
