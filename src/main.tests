@@ -153,6 +153,39 @@ test "a dash subtracts after a space, before a die or after another rule" with s
   })
 }
 
+test "a space between a number of dice and its d is refused" with scenarios {
+  stderr = """
+    dice: remove the space to roll that many dice, or put + or - between the two
+      d20 + 5 d6
+              ^
+
+    """
+
+  with_tool(() => {
+    expect run_command("d20 + 5 d6") == CommandResult { exit_code: 2, stderr }
+
+    outcome = run_command(each("2 D4", "'2 D4'", "5 --max-states 999 d6"))
+    expect outcome.exit_code == 2 and outcome.stdout == "" and outcome.stderr.contains("space")
+  })
+}
+
+test "spaces may go between any other parts" with scenarios {
+  stdout = """
+    total  probability
+        7  1/128
+        8  1/32
+        9  3/16
+       10  15/32
+       11  39/128
+    average: 321/32 = 10 + 1/32
+
+    """
+
+  with_tool(() => {
+    expect run_command("'2d4 ro 1 .. 2 kh 1 + 5 + d 2'") == CommandResult { stdout }
+  })
+}
+
 test "two dashes may come before the expression, but are a mistake inside it" with scenarios {
   stderr = """
     dice: expected dice such as 2d6, or a number
