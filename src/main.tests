@@ -169,6 +169,20 @@ test "a space between a number of dice and its d is refused" with scenarios {
   })
 }
 
+test "a space after any number of dice is marked, whatever else the expression has" (
+  sample: Sample,
+  spelling: Spelling,
+) with scenarios {
+  message = "remove the space to roll that many dice, or put + or - between the two"
+  with_tool(() => {
+    for (before, after) in sample.cuts_after_counts(spelling) {
+      marked = refusal(message, "{before} ", after)
+      expect run_command("{before} {after}") == marked
+      expect run_command("'{before}\t\n{after}'") == marked
+    }
+  })
+}
+
 test "spaces may go between any other parts" with scenarios {
   stdout = """
     total  probability

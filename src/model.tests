@@ -103,10 +103,17 @@ fn is_number(part: Str) -> Bool { part[0].is_digit() }
 
 fn is_face(parts: [Text], at: Int) -> Bool { parts.get(at - 1) is some("ro" | "rr" | "," | "..") }
 
+fn is_d_after_count(parts: [Text], at: Int) -> Bool {
+  parts[at] == "d" and at > 0 and is_number(parts[at - 1])
+}
+
 fn Spelling.wants_space(self, at: Int) -> Bool { @spaces[at % @spaces.size] }
 
-// A dash between a face and a number needs a space on one side.
+// A number of dice has to touch its "d", and a dash between a face and a number needs a space on
+// one side.
 fn Spelling.has_space_before(self, parts: [Text], at: Int) -> Bool {
+  if is_d_after_count(parts, at) { return false }
+
   is_like_range = parts[at] == "-" and is_face(parts, at - 1) and is_number(parts[at + 1])
   @wants_space(at) or (is_like_range and not @wants_space(at + 1))
 }
@@ -135,6 +142,11 @@ fn Spelling.cuts(self, parts: [Text], is_cut: fn(Int) -> Bool) -> List<(Text, Te
 pub fn Sample.cuts_after_faces(self, spelling: Spelling) -> List<(Text, Text)> {
   parts = @parts(spelling)
   spelling.cuts(parts, at => is_face(parts, at - 1))
+}
+
+pub fn Sample.cuts_after_counts(self, spelling: Spelling) -> List<(Text, Text)> {
+  parts = @parts(Spelling { ..spelling, writes_one_die: true })
+  spelling.cuts(parts, at => is_d_after_count(parts, at))
 }
 
 // Every list of `length` numbers from `choices`.

@@ -15,7 +15,7 @@ test "dice and numbers are added and subtracted" {
   ]
 }
 
-test "spaces and capitals make no difference" { expect parse(" + 2 D 6 - 1 ") == parse("2d6-1") }
+test "spaces and capitals make no difference" { expect parse(" + 2D 6 - 1 ") == parse("2d6-1") }
 
 test "a mistake is reported where it is" {
   expect mistake("") == "0: expected dice such as 2d6, or a number"
@@ -50,6 +50,16 @@ test "a dash subtracts unless it's directly between a face and a digit" {
   expect parse("4d6ro1kh3-2") == parse("4d6ro1kh3 - 2")
   expect parse("4d6ro1e3-2") == parse("4d6ro1e3 - 2")
   expect parse("2d6-2") == parse("2d6 - 2")
+}
+
+test "a misplaced dash or space is reported only if it's the first mistake" {
+  expect mistake("0 d6") == "0: the number of dice can't be 0"
+  expect mistake("d6ro7-2") == "4: a d6 has no face 7"
+  expect mistake("d6ro3..2-1") == "4: a range of faces has to go from low to high"
+  expect mistake("d6rr1..6-2") == "4: rerolling every face would never end"
+  expect mistake("2d6kh1 d6") == "7: expected a rule (ro, rr, e, kh or kl), + or -"
+  expect mistake(each("2 d0", "2 d6ro1-2")).starts_with("2: remove the space")
+  expect mistake(each("d6ro1-0d6", "d6ro1-2 d6")).starts_with("5: a range of faces is written")
 }
 
 test "explosions need one stated bound" {

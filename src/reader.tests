@@ -142,7 +142,10 @@ pub fn read_expression(text: Str) -> Reading {
         draft = Draft { is_subtracted: token.text == "-" }
       }
       :count => draft.count = number
-      :dice => if draft.count == 0 { return :mistake(all[index - 1].at) }
+      :dice if draft.count == 0 => return :mistake(all[index - 1].at)
+      :dice => if place == :count and not all[index - 1].touches(token) {
+        return :mistake(token.at)
+      }
       :sides => draft.sides = number
       :amount if place == :explode => draft.explosions = number
       :amount if number > draft.count => return :mistake(token.at)
