@@ -7,10 +7,6 @@
   a state counts as many. The price is that some quick expressions are refused: `2000d6kh1` tracks
   18 partial outcomes but needs 648 states, and `1000000000d6kh1` is over even the highest limit.
   The alternative is to count only partial outcomes, and have a separate limit on digits.
-- **Should an expression that's probably a typo be refused?** `2d6ro1-2` subtracts 2, though its
-  writer may have meant the faces `1..2`, and `d20 + 5 d6` adds `5d6`, though a `+` may be missing.
-  Both are answered. The alternatives are to refuse them unless they're spaced another way, or to
-  print how the expression was read above its odds.
 - **May the output have percentages?** The spec says that nothing is approximated, so we print no
   rounded number at all.
 
@@ -22,14 +18,17 @@
 5. Rerolls apply first, then explosions, then keeping, whatever order I write them in.
 6. If my expression needs more states than my limit, I'm told why before any counting starts. If it
    doesn't, I get my answer.
-7. If what I type isn't an expression, or has a dash directly between a reroll's face and a digit,
-   I'm told where, and never get the odds of something else.
+7. If what I type isn't an expression, or has either of these two slips anywhere in it, I'm told
+   where, and never get the odds of something else:
+   - a dash directly between a face of a reroll rule and a digit, as in `2d6ro1-2`
+   - a space between a pool's number of dice and its `d`, as in `d20 + 5 d6`
 
 ## Other rules that a user would notice
 - A whole number has no denominator, so a certain total's probability is `1`.
 - The average is also given as a whole part and the rest, unless one of those is zero.
 - These are mistakes: no dice, no sides, `e0`, keeping none or more than are rolled, a face that the
   die doesn't have, and `rr` on every face. So are `r` and `k` alone, and a rule with no number.
+- Only the first mistake is reported, so `0 d6` is marked for having no dice, and not for its space.
 - A face that's listed twice for a reroll counts once.
 - A number in an expression is at most 9,223,372,036,854,775,807. Totals have no such bound.
 - `--max-states` is from 1 to 100,000,000,000,000, which keeps every list within what Stet allows.

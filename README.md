@@ -40,13 +40,17 @@ An expression adds and subtracts pools and whole numbers, as in `2d20kh1 + 5 - d
 | `kl` count | `2d20kl1` | Keep that many of the lowest dice. |
 
 Faces are numbers and ranges with commas between them, as in `1..3,6`. A pool can have one reroll
-rule, one explode rule and one keep rule. Capitals are fine, and so are spaces between the parts.
+rule, one explode rule and one keep rule. Capitals are fine, and so are spaces between the parts,
+except as below.
 
-A dash is a mistake if a face of a reroll rule comes directly before it and a digit directly after
-it, as in `2d6ro1-2`. Write `2d6ro1..2` for the range, or `2d6ro1 -2` to subtract. Every other dash
-subtracts, as in `2d6ro1-d4` and `4d6ro1kh3-2`.
+Two likely slips are refused, since they'd give the odds of another roll:
+- **A dash with a face of a reroll rule directly before it and a digit directly after it,** as in
+  `2d6ro1-2`. Write `2d6ro1..2` for the range, or `2d6ro1 -2` to subtract. Every other dash
+  subtracts, as in `2d6ro1-d4` and `4d6ro1kh3-2`.
+- **A space between a pool's number of dice and its `d`,** as in `d20 + 5 d6`, even if they're
+  separate arguments. Write `5d6` to roll five dice, or put `+` or `-` between the two.
 
-A space never adds, so `5 d6` is `5d6`.
+A slip that makes another valid expression, such as `4d8` for `4d6`, can't be caught.
 
 ### The order of the rules
 However you write them, they apply in this order:
@@ -117,7 +121,8 @@ These are also checked on every run, and the program stops without an answer if 
 The rest is only tested:
 - **Reading the expression,** which includes marking a mistake, and that the order in which you
   write the rules doesn't matter. The parser is compared with a second reader on short texts and on
-  generated typos.
+  generated typos. The two slips above are also put at every place that they fit in generated
+  expressions, and the command has to mark each one and print no odds.
 - **Printing the odds.** The whole output is compared with a model that plays out every roll of
   small pools, written in any order of rules and with ranges, capitals and spaces. Scripts compare
   the built program with Python's fractions, on sums of pools of up to 20 dice and on a few near the

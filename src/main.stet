@@ -24,7 +24,7 @@ fn Options.expression(self) -> Text {
   var parts = @words.map(word => word.text())
 
   // The first "--" ends the options, and isn't among the words. If it was inside the expression, it
-  // has to go back there, or the typo "5 -- d6" would be read as "5 d6".
+  // has to go back there, or the typo "2d6 -- -1" would be read as "2d6 -1".
   arguments = Env.args()
   if arguments.find_where(argument => argument == "--") is some(at) {
     parts_before = parts.size - arguments[at + 1..].size

@@ -6,8 +6,8 @@
 //     faces      = range {"," range}
 //     range      = number [".." number]
 //
-// A dash directly between a face and a digit, as in "2d6ro1-2", is refused, since it may be meant
-// as a range.
+// Two likely slips are refused: a dash directly between a face and a digit, as in "2d6ro1-2", which
+// may be meant as a range, and a space before the "d" of "5 d6", where a sign may be missing.
 import scan { Scanner }
 import ./expression { Die, End, Keep, Operand, Pool, Positive, Reroll, Term }
 import ./faces { FaceRange, Faces }
@@ -36,9 +36,18 @@ fn parse_operand(edit input: Scanner) -> Operand {
   if input.eat_token("d") { return :pool(parse_pool(edit input, 1)) }
 
   number = parse_number(edit input, "dice such as 2d6, or a number")
-  if not input.eat_token("d") { return :number(number) }
+  number_end = input.offset()
+  d_start = token_start(edit input)
+  if not input.eat("d") { return :number(number) }
 
   count = Positive.of(number) else fail input.error_at(start, "the number of dice can't be 0")
+  if d_start > number_end {
+    fail input.error_at(
+      d_start,
+      "remove the space to roll that many dice, or put + or - between the two",
+    )
+  }
+
   :pool(parse_pool(edit input, count))
 }
 
