@@ -4,17 +4,26 @@
 None.
 
 ## Rules that must always hold
+Rules 1 to 4 hold for scores just as they do for sums.
+
 1. Every probability is exactly the chance of that total, and so is the average.
 2. The probabilities add up to exactly one.
 3. Every total that can be rolled is listed once, and no other total is.
 4. Every fraction is in lowest terms.
-5. Rerolls apply first, then explosions, then keeping, whatever order I write them in.
+5. Rerolls apply first, then explosions, then keeping, then counting successes, whatever order I
+   write them in. So a roll that's rerolled away scores nothing, each roll of an exploding die scores
+   by its own face, and dice are kept by their sums and never by their scores.
 6. If my expression needs more states than my limit, I'm told why before any counting starts. If it
-   doesn't, I get my answer.
+   doesn't, I get my answer. One limit covers both sides of `vs`, and the limit that a refusal
+   suggests is enough.
 7. If what I type isn't an expression, or has either of these two slips anywhere in it, I'm told
    where, and never get the odds of something else:
-   - a dash directly between a face of a reroll rule and a digit, as in `2d6ro1-2`
+   - a dash directly between a listed face and a digit, as in `2d6ro1-2` or `8d10cs8-10`
    - a space between a pool's number of dice and its `d`, as in `d20 + 5 d6`
+8. With `vs`, higher, equal and lower add up to exactly one. They're exactly the chances that the
+   first side's total minus the second's is above, at and below zero.
+9. An expression with no counting rule and no `vs` gets the same answer as it did before those were
+   added, as fast, and for the same number of states.
 
 ## Other rules that a user would notice
 - No rounded number is printed, so there are no percentages.
@@ -22,9 +31,13 @@ None.
 - A whole number has no denominator, so a certain total's probability is `1`.
 - The average is also given as a whole part and the rest, unless one of those is zero.
 - These are mistakes: no dice, no sides, `e0`, keeping none or more than are rolled, a face that the
-  die doesn't have, and `rr` on every face. So are `r` and `k` alone, and a rule with no number.
+  die doesn't have, and `rr` on every face. So are `r`, `k` and `c` alone, a rule with no number,
+  a second `cs`, `cd` or `cf`, an empty side of `vs` and a second `vs`.
+- A face in two of `cs`, `cd` and `cf` is a mistake that says "already", and is marked at the `c` of
+  the later rule. It's found as soon as that face or its range has been read, so `d6cs6cd6,7` is
+  marked for the 6, and `d6cs6cd7,6` for the 7.
 - Only the first mistake is reported, so `0 d6` is marked for having no dice, and not for its space.
-- A face that's listed twice for a reroll counts once.
+- A face that's listed twice in one rule counts once.
 - A number in an expression is at most 9,223,372,036,854,775,807. Totals have no such bound.
 - `--max-states` is from 1 to 100,000,000,000,000, which keeps every list within what Stet allows.
 - A partial outcome with long numbers counts as several states, and there's no separate limit on
@@ -32,7 +45,9 @@ None.
   over even the highest limit.
 - The default limit is 5,000,000 states, though it lets through some huge answers. README.md has to
   warn of those.
-- Totals that can't come up, such as 6 on `d6e1`, still count as states.
+- Totals that can't come up, such as 6 on `d6e1` or 0 on `d6cs1..6`, still count as states.
+- The default limit has to allow `100d10e2cs8..10cf1`, `20d10e2kh10cs8..10` and
+  `200d6cs5,6 vs 200d6cs5,6`, each in about a second or less.
 - The arguments are joined with spaces, so an expression needs no quotes and may begin with `-`. An
   unknown option is therefore reported as a mistake in the expression.
 - `--` may come before the expression, where it ends the options. Anywhere else, it's a mistake.
