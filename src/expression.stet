@@ -22,6 +22,13 @@ pub data Die { sides: Positive, reroll: Reroll? = none, explosions: Int = 0 }
 pub type End = highest | lowest
 pub data Keep { end: End, count: Positive }
 
+// A roll of one of these faces scores 1, 2 or -1. A rule that isn't given has no faces.
+pub data Scoring {
+  successes: Faces = Faces([]),
+  doubles: Faces = Faces([]),
+  failures: Faces = Faces([]),
+}
+
 pub data Pool { count: Positive, die: Die, keep: Keep? = none }
   where keep is not some(rule) or rule.count <= count
 

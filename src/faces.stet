@@ -52,6 +52,26 @@ pub fn Faces.count(self) -> Int {
   @ranges.sum(range => range.high - range.low + 1)
 }
 
+pub fn Faces.is_empty(self) -> Bool { @ranges.is_empty() }
+
+// Returns the lowest of these faces that's in `range`.
+pub fn Faces.first_in(self, range: FaceRange) -> Int? {
+  claim if result is some(face) { @has(face) and range.low <= face <= range.high }
+  claim if result is none {
+    every face in range.low..=range.high { not @has(face) }
+  }
+
+  next = try @ranges.get(@ranges.partition_point(each => each.high < range.low))
+  if next.low <= range.high { max(next.low, range.low) } else { none }
+}
+
+pub fn Faces.contains(self, face: Int) -> Bool {
+  require face >= 1
+  claim result == @has(face)
+
+  @first_in(FaceRange { low: face, high: face }) is not none
+}
+
 // How many of the faces from 1 to `sides` are in one of the ranges.
 pub spec fn faces_covered(ranges: [FaceRange], sides: Int) -> Int {
   range_list(1, sides + 1).count(face => covers(ranges, face))
@@ -60,4 +80,14 @@ pub spec fn faces_covered(ranges: [FaceRange], sides: Int) -> Int {
 test "a face that's listed twice counts once" {
   listed = [(7, 9), (1, 4), (2, 3), (4, 5), (8, 8)]
   expect Faces(listed.map(((low, high)) => FaceRange { low, high })).count() == 8
+}
+
+test "the lowest face in a range is found, if there is one" {
+  faces = Faces([FaceRange { low: 7, high: 9 }, FaceRange { low: 2, high: 3 }])
+  for low in 1..=11 {
+    for high in low..=11 {
+      first = [2, 3, 7, 8, 9].first_where(face => low <= face <= high)
+      expect faces.first_in(FaceRange { low, high }) == first
+    }
+  }
 }

@@ -2,7 +2,7 @@
 // to fall. These definitions try every face of every roll, and only claims use them. The counting
 // code is proved to agree with them, so they mustn't call it.
 import big
-import ./expression { Die, End, Keep, Pool, Term }
+import ./expression { Die, End, Keep, Pool, Scoring, Term }
 
 pub spec fn faces_of(sides: Int) -> List<Int> { range_list(1, sides + 1) }
 
@@ -47,6 +47,21 @@ pub spec fn die_ways(die: Die, value: Int) -> Int {
 
 // No die is worth more than this, or less than 1.
 pub spec fn top_value(die: Die) -> Int { die.sides * (die.explosions + 1) }
+
+pub spec fn face_score(scoring: Scoring, face: Int) -> Int {
+  if scoring.successes.has(face) { return 1 }
+  if scoring.doubles.has(face) { return 2 }
+  if scoring.failures.has(face) { -1 } else { 0 }
+}
+
+// What a die's rolls score, if they add up to `value`. Every roll but the last is the top face, so
+// the value tells what they were.
+pub spec fn die_score(scoring: Scoring, sides: Int, value: Int) -> Int {
+  decreases value
+
+  if not (1 <= sides < value) { return face_score(scoring, value) }
+  face_score(scoring, sides) + die_score(scoring, sides, value - sides)
+}
 
 pub spec fn beats(value: Int, other: Int, end: End) -> Bool {
   match end {

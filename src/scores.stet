@@ -1,0 +1,72 @@
+// Works out what each of a die's values scores, for a pool that counts successes.
+import big { Integer, Nat }
+import ./expression { Die, Positive, Scoring }
+import ./meaning { die_score, face_score, top_value }
+import ./tally { Tally, sum_of, ways_at }
+
+// The die's value `i + 1` scores `lowest + points[i]`.
+pub data Scores { lowest: Int, spread: Int, points: List<Int> }
+  where spread >= 0 and every each in points { 0 <= each <= spread }
+
+fn score_face(scoring: Scoring, face: Positive) -> Int {
+  claim result == face_score(scoring, face)
+
+  if scoring.successes.contains(face) { return 1 }
+  if scoring.doubles.contains(face) { return 2 }
+  if scoring.failures.contains(face) { -1 } else { 0 }
+}
+
+// No roll scores less than `worst_roll`, or more than `best_roll`.
+pub fn worst_roll(scoring: Scoring) -> Int {
+  if scoring.failures.is_empty() { 0 } else { -1 }
+}
+
+pub fn best_roll(scoring: Scoring) -> Int {
+  if not scoring.doubles.is_empty() { return 2 }
+  if scoring.successes.is_empty() { 0 } else { 1 }
+}
+
+// How far apart two scores of the die can be. Each explosion adds what the top face scores.
+pub spec fn score_spread(die: Die, scoring: Scoring) -> Int {
+  top = face_score(scoring, die.sides)
+  best_roll(scoring) - worst_roll(scoring) + die.explosions * max(top, -top)
+}
+
+// This takes no time however large the die is, so the forecast of states can use it.
+pub fn spread_of(die: Die, scoring: Scoring) -> Integer {
+  claim result.value() == score_spread(die, scoring)
+
+  Integer.from_int(die.explosions)
+    .mul_int(score_face(scoring, die.sides).abs())
+    .add_int(best_roll(scoring) - worst_roll(scoring))
+}
+
+pub fn Scores.of(die: Die, scoring: Scoring) -> Scores {
+  claim result.spread == score_spread(die, scoring) and result.points.size == top_value(die)
+  claim every at, each in result.points {
+    result.lowest + each == die_score(scoring, die.sides, at + 1)
+  }
+
+  top = score_face(scoring, die.sides)
+  lowest = worst_roll(scoring) + die.explosions * min(top, 0)
+  var points = List<Int>()
+  for explosions in 0..die.explosions + 1 {
+    for index in 0..die.sides {
+      points.push(explosions * top + score_face(scoring, index + 1) - lowest)
+    }
+  }
+
+  spread = spread_of(die, scoring).to_int() else panic("the die's values fit in a list")
+  Scores { lowest, spread, points }
+}
+
+// Turns the ways for the die to end on each value into the ways for it to get each score.
+pub fn Scores.tally(self, die: Tally) -> Tally {
+  require die.ways.size == @points.size
+  claim result.lowest.value() == @lowest and result.ways.size == @spread + 1
+  claim sum_of(result.ways) == sum_of(die.ways)
+
+  var ways = List.filled(@spread + 1, Nat.zero())
+  for at, points in @points { ways[points] = ways[points].add(die.ways[at]) }
+  Tally { lowest: Integer.from_int(@lowest), ways }
+}
