@@ -4,7 +4,7 @@ part proofs/pool, proofs/terms
 import big { Integer, Nat }
 import ./die { tally_die }
 import ./expression { Die, End, Keep, Pool, Term }
-import ./keep { hands_making, keep_highest, keep_lowest }
+import ./keep { hands_making, indexes_of, keep_highest, keep_lowest }
 import ./meaning {
   all_die_ways, all_ways, die_ways, inserted, pool_ways, ranked, signed, top_value, ways_to_finish,
   ways_to_total,

@@ -3,20 +3,23 @@
 // The count goes through a die's values from the lowest up, and decides how many of the dice show
 // each one. The first dice to be placed are the ones that are kept, so a partial outcome is just
 // how many dice are placed and their total. Once enough are placed, the rest may show anything
-// higher.
+// higher. What a kept die adds to the total, its points, may be its value or its score.
 part proofs/keep_rows, proofs/keep_step
 
-import big { Nat }
+import big { Integer, Nat }
 import ./binomial { binomial, next_binomial, none_to_choose }
+import ./expression { End, Keep }
 import ./fraction { divide_exactly }
-import ./meaning { inserted, sum_of_first }
+import ./meaning { first_dice, inserted }
+import ./scores { Scores, points_at }
 import ./tally { Meter, Tally, add_up, extend_into, sum_of, ways_at }
 import ./whole { Whole }
 
-// The number of ways for `left` more dice to join a ranked `hand`, so that its lowest `kept` add up
-// to `at`. Here a die shows an index of `ways`, from `least` up.
+// The number of ways for `left` more dice to join a ranked `hand`, so that the points of its lowest
+// `kept` add up to `at`. Here a die shows an index of `ways` and `points`, from `least` up.
 pub spec fn hands_making(
   ways: [Nat],
+  points: [Int],
   least: Int,
   hand: [Int],
   left: Int,
@@ -26,14 +29,17 @@ pub spec fn hands_making(
   decreases left
 
   if left <= 0 {
-    return if sum_of_first(hand, kept) == at { 1 } else { 0 }
+    return if first_dice(hand, kept).sum(index => points_at(points, index)) == at { 1 } else { 0 }
   }
 
   range_list(least, ways.size).sum(index => {
     ways_at(ways, index)
-      * hands_making(ways, least, inserted(hand, index, :lowest), left - 1, kept, at)
+      * hands_making(ways, points, least, inserted(hand, index, :lowest), left - 1, kept, at)
   })
 }
+
+// In a sum, a die's points are how far it is from the value that the keep rule prefers.
+pub spec fn indexes_of(ways: [Nat]) -> [Int] { range_list(0, ways.size) }
 
 // The partial outcomes that keeping goes through, for a die that has this many `values`.
 pub spec fn outcomes_to_keep(values: Int, kept: Int) -> Int {
@@ -41,10 +47,15 @@ pub spec fn outcomes_to_keep(values: Int, kept: Int) -> Int {
   outcomes_to_keep(values - 1, kept) + outcomes_in_last_rows(values - 1, kept, kept)
 }
 
-// At one value, each total in a row goes on in as many ways as the row needs dice.
-pub spec fn outcomes_in_last_rows(value: Int, kept: Int, rows: Int) -> Int {
+// At one value, each total in a row goes on in as many ways as the row needs dice. No die so far
+// has added more than `most`.
+pub spec fn outcomes_in_last_rows(most: Int, kept: Int, rows: Int) -> Int {
   if rows <= 0 { return 0 }
-  outcomes_in_last_rows(value, kept, rows - 1) + ((kept - rows) * value + 1) * rows
+  outcomes_in_last_rows(most, kept, rows - 1) + ((kept - rows) * most + 1) * rows
+}
+
+spec fn outcomes_within(most: [Int], kept: Int) -> Int {
+  most.sum(each => outcomes_in_last_rows(each, kept, kept))
 }
 
 // The sum of the highest `kept` of `count` dice.
@@ -59,7 +70,7 @@ pub fn keep_highest(die: Tally, count: Int, kept: Int, edit meter: Meter) -> Tal
   spec highest = kept * (die.lowest.value() + die.ways.size - 1)
   claim every below: Whole {
     result.ways_to_roll(highest - below.value)
-      == hands_making(die.ways.reversed(), 0, [], count, kept, below.value)
+      == hands_making(die.ways.reversed(), indexes_of(die.ways), 0, [], count, kept, below.value)
   }
 
   keep_lowest(die.negated(), count, kept, edit meter).negated()
@@ -72,58 +83,126 @@ pub fn keep_lowest(die: Tally, count: Int, kept: Int, edit meter: Meter) -> Tall
   claim result.lowest.value() == kept * die.lowest.value()
   claim result.ways.size == kept * (die.ways.size - 1) + 1
   claim every at: Whole {
-    ways_at(result.ways, at.value) == hands_making(die.ways, 0, [], count, kept, at.value)
+    ways_at(result.ways, at.value)
+      == hands_making(die.ways, indexes_of(die.ways), 0, [], count, kept, at.value)
+  }
+
+  claim sum_of(result.ways) == big.power(sum_of(die.ways), count)
+
+  indexes = List.filled_by(die.ways.size, index => index)
+  ways = keep_first(die.ways, indexes, indexes, count, kept, edit meter)
+  Tally { lowest: die.lowest.mul_int(kept), ways }
+}
+
+pub spec fn best_first<T: Exact>(items: [T], end: End) -> [T] {
+  if end == :lowest { items } else { items.reversed() }
+}
+
+// The score of the dice that are kept, which are still chosen by their values.
+pub fn keep_scores(die: Tally, scores: Scores, count: Int, keep: Keep, edit meter: Meter) -> Tally {
+  require keep.count <= count, scores.points.size == die.ways.size
+  claim meter.outcomes
+    == old meter.outcomes
+      + die.ways.size * outcomes_in_last_rows(scores.spread, keep.count, keep.count)
+  claim result.lowest.value() == keep.count * scores.lowest
+  claim result.ways.size == keep.count * scores.spread + 1
+  claim every at: Whole {
+    ways_at(result.ways, at.value) == hands_making(
+      best_first(die.ways, keep.end),
+      best_first(scores.points, keep.end),
+      0,
+      [],
+      count,
+      keep.count,
+      at.value,
+    )
+  }
+
+  claim sum_of(result.ways) == big.power(sum_of(die.ways), count)
+
+  most = List.filled(die.ways.size, scores.spread)
+  ways = match keep.end {
+    :lowest => keep_first(die.ways, scores.points, most, count, keep.count, edit meter)
+    :highest =>
+      keep_first(die.ways.reversed(), scores.points.reversed(), most, count, keep.count, edit meter)
+  }
+
+  Tally { lowest: Integer.from_int(scores.lowest).mul_int(keep.count), ways }
+}
+
+// The ways for each total of the points of the `kept` dice that come first in `die`, which has the
+// ways for each value. No value up to `i` has more points than `most[i]`.
+fn keep_first(
+  die: [Nat],
+  points: [Int],
+  most: [Int],
+  count: Int,
+  kept: Int,
+  edit meter: Meter,
+) -> List<Nat> {
+  require 1 <= kept <= count, die.size > 0, points.size == die.size, most.size == die.size
+  proved require every at in 0..die.size { 0 <= points[at] <= most[at] }
+  proved require every later in 0..die.size {
+    every at in 0..later { most[at] <= most[later] }
+  }
+
+  claim meter.outcomes == old meter.outcomes + outcomes_within(most, kept)
+  claim result.size == kept * most[die.size - 1] + 1
+  claim every at: Whole {
+    ways_at(result, at.value) == hands_making(die, points, 0, [], count, kept, at.value)
   }
 
   // No roll is lost or counted twice. This is checked below, on every call.
-  claim sum_of(result.ways) == big.power(sum_of(die.ways), count)
+  claim sum_of(result) == big.power(sum_of(die), count)
 
-  // `partial[placed][i]` is the number of ways for that many dice to total `i` above their lowest.
+  // `partial[placed][i]` is the number of ways for that many dice to have `i` points.
   var partial = List.filled(kept, List<Nat>())
   partial[0].push(Nat.from_u64(1))
-  var finished = List.filled(kept * (die.ways.size - 1) + 1, Nat.zero())
-  var higher = add_up(die.ways)
+  var finished = List.filled(kept * most[die.size - 1] + 1, Nat.zero())
+  var higher = add_up(die)
 
   // The ways that are finished, and those that `partial` would go on to, are always all of them.
-  spec problem = Problem { ways: die.ways, count, kept }
+  spec problem = Problem { ways: die, points, count, kept }
   proof problem.starts(Progress { finished, partial })
-  prove every at in 0..=die.ways.size { ways_from(die.ways, at) == sum_of(die.ways[at..]) }
-  for value, ways in die.ways {
-    invariant partial.size == kept and higher.value() == ways_from(die.ways, value)
+  prove every at in 0..=die.size { ways_from(die, at) == sum_of(die[at..]) }
+  for value, ways in die {
+    invariant partial.size == kept and higher.value() == ways_from(die, value)
     invariant problem.misses_nothing(Progress { finished, partial }, value, kept)
-    invariant rows_fit(partial, value)
-    invariant meter.outcomes == old meter.outcomes + outcomes_to_keep(value, kept)
+    invariant value == die.size or rows_fit(partial, most[value])
+    invariant meter.outcomes == old meter.outcomes + outcomes_within(most[..value], kept)
 
     higher = higher.checked_sub(ways) else panic("a sum includes each of its parts")
 
     // Outcomes only move to later rows, so going backward doesn't place a value twice.
     for placed in reverse 0..kept {
-      invariant partial.size == kept and rows_fit(partial, value)
+      invariant partial.size == kept and rows_fit(partial, most[value])
       invariant meter.outcomes
         == old meter.outcomes
-          + outcomes_to_keep(value, kept)
-          + outcomes_in_last_rows(value, kept, kept - placed)
+          + outcomes_within(most[..value], kept)
+          + outcomes_in_last_rows(most[value], kept, kept - placed)
       invariant problem.misses_nothing(Progress { finished, partial }, value, placed)
 
       spec with_row = Progress { finished, partial }
       var row = replace(edit partial[placed], [])
-      row.grow_to(placed * value + 1, Nat.zero())
+      row.grow_to(placed * most[value] + 1, Nat.zero())
       needed = kept - placed
       spec tracked = meter.outcomes
-      prove row.size == placed * value + 1
-      prove outcomes_in_last_rows(value, kept, needed)
-        == outcomes_in_last_rows(value, kept, needed - 1) + row.size * needed
+      prove row.size == placed * most[value] + 1
+      prove outcomes_in_last_rows(most[value], kept, needed)
+        == outcomes_in_last_rows(most[value], kept, needed - 1) + row.size * needed
       step = Step(count - placed, needed, ways, higher)
-      extend_into(edit finished, row, needed * value, step.enough, edit meter)
+      extend_into(edit finished, row, needed * points[value], step.enough, edit meter)
       proof problem.takes_row(with_row, Progress { finished, partial }, row, placed, value)
       for showing in 1..needed {
-        invariant partial.size == kept and partial[placed].size == 0 and rows_fit(partial, value)
+        invariant partial.size == kept
+          and partial[placed].size == 0
+          and rows_fit(partial, most[value])
         invariant meter.outcomes == tracked + row.size * showing
         invariant problem.misses_row(Progress { finished, partial }, row, placed, value, showing)
 
         spec before = Progress { finished, partial }
         edit target = partial[placed + showing]
-        extend_into(edit target, row, showing * value, step.exactly[showing], edit meter)
+        extend_into(edit target, row, showing * points[value], step.exactly[showing], edit meter)
         proof problem.sends_row(before, Progress { finished, partial }, row, placed, value, showing)
       }
 
@@ -135,8 +214,8 @@ pub fn keep_lowest(die: Tally, count: Int, kept: Int, edit meter: Meter) -> Tall
   }
 
   proof problem.ends(Progress { finished, partial })
-  if add_up(finished).compare(add_up(die.ways).pow(count)) != 0 { panic("a roll was miscounted") }
-  Tally { lowest: die.lowest.mul_int(kept), ways: finished }
+  if add_up(finished).compare(add_up(die).pow(count)) != 0 { panic("a roll was miscounted") }
+  finished
 }
 
 // The ways for the dice that aren't placed yet to show one value.

@@ -93,13 +93,11 @@ pub spec fn ranked(hand: [Int], end: End) -> [Int] {
   inserted(ranked(hand[..hand.size - 1], end), last, end)
 }
 
-pub spec fn sum_of_first(hand: [Int], count: Int) -> Int {
-  hand[..max(min(count, hand.size), 0)].sum()
-}
+pub spec fn first_dice(hand: [Int], count: Int) -> [Int] { hand[..max(min(count, hand.size), 0)] }
 
 // What a pool's dice add up to. Keeping comes last, so it sees each die's final value.
 pub spec fn total_of(hand: [Int], keep: Keep?) -> Int {
-  if keep is some(rule) { sum_of_first(ranked(hand, rule.end), rule.count) } else { hand.sum() }
+  if keep is some(rule) { first_dice(ranked(hand, rule.end), rule.count).sum() } else { hand.sum() }
 }
 
 // The ways for a pool to come to `total`, once it has rolled `hand` and has `left` dice to go.

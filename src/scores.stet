@@ -8,6 +8,10 @@ import ./tally { Tally, sum_of, ways_at }
 pub data Scores { lowest: Int, spread: Int, points: List<Int> }
   where spread >= 0 and every each in points { 0 <= each <= spread }
 
+pub spec fn points_at(points: [Int], at: Int) -> Int {
+  if 0 <= at < points.size { points[at] } else { 0 }
+}
+
 fn score_face(scoring: Scoring, face: Positive) -> Int {
   claim result == face_score(scoring, face)
 

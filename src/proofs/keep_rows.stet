@@ -1,13 +1,15 @@
-// Why `keep_lowest` ends with the right ways for each total: all along, the ways that are finished
+// Why `keep_first` ends with the right ways for each total: all along, the ways that are finished
 // and the ways that the partial outcomes would go on to, together, are the right ones.
 part of keep
 
-// A die's ways, how many dice are rolled, and how many are kept.
-spec data Problem { ways: List<Nat>, count: Int, kept: Int }
+// A die's ways and points, how many dice are rolled, and how many are kept.
+spec data Problem { ways: List<Nat>, points: List<Int>, count: Int, kept: Int }
+
+spec fn Problem.adds(self, value: Int) -> Int { points_at(@points, value) }
 
 // The ways for the dice that aren't placed to add `at`, with values from `least` up.
 spec fn Problem.rest(self, placed: Int, least: Int, at: Int) -> Int {
-  hands_making(@ways, least, [], @count - placed, @kept - placed, at)
+  hands_making(@ways, @points, least, [], @count - placed, @kept - placed, at)
 }
 
 // The ways for a row of partial outcomes to go on to the total `at`.
@@ -36,7 +38,7 @@ spec fn Problem.with_fewer(self, row: [Nat], placed: Int, value: Int, limit: Int
       row,
       placed + showing,
       value + 1,
-      at - showing * value,
+      at - showing * @adds(value),
     )
 }
 
@@ -79,9 +81,9 @@ spec fn Problem.misses_row(
   }
 }
 
-// No row goes past the total of its dice all showing `value`.
-spec fn rows_fit(rows: [List<Nat>], value: Int) -> Bool {
-  every placed, row in rows { row.size <= placed * value + 1 }
+// No row goes past the total of its dice all adding `most`.
+spec fn rows_fit(rows: [List<Nat>], most: Int) -> Bool {
+  every placed, row in rows { row.size <= placed * most + 1 }
 }
 
 // This is what `extend_into` does.
@@ -186,6 +188,7 @@ proof fn Problem.fewer_by_last_outcome(
       @with_fewer(row[..last], placed, value, limit, at)
         + row[last].value() * hands_with_fewer(
           @ways,
+          @points,
           value,
           @count - placed,
           0,
@@ -205,13 +208,13 @@ proof fn Problem.row_splits(self, row: [Nat], placed: Int, value: Int, at: Int) 
   spec needed = @kept - placed
   claim @from_row(row, placed, value, at)
     == @with_fewer(row, placed, value, needed, at)
-      + ways_at(row, at - needed * value) * @enough(placed, value)
+      + ways_at(row, at - needed * @adds(value)) * @enough(placed, value)
 
   @fewer_by_last_outcome(row, placed, value, needed, at)
   if row.size == 0 { return }
   last = row.size - 1
   @row_splits(row[..last], placed, value, at)
-  splits_by_least_value(@ways, value, @count - placed, 0, needed, at - last)
+  splits_by_least_value(@ways, @points, value, @count - placed, 0, needed, at - last)
 }
 
 proof fn Problem.starts(self, now: Progress) {
@@ -249,7 +252,7 @@ proof fn Problem.takes_row(
     now.finished,
     before.finished,
     row,
-    (@kept - placed) * value,
+    (@kept - placed) * @adds(value),
     @enough(placed, value),
   )
   claim @misses_row(now, row, placed, value, 1)
@@ -287,21 +290,27 @@ proof fn Problem.sends_row(
 
   spec factor = ways_for_exactly(ways_at(@ways, value), @count - placed, showing)
 
-  require is_extended(now.partial[target], before.partial[target], row, showing * value, factor)
+  require is_extended(
+    now.partial[target],
+    before.partial[target],
+    row,
+    showing * @adds(value),
+    factor,
+  )
 
   claim @misses_row(now, row, placed, value, showing + 1)
 
   prove every at: Whole {
     @missing(now, value, placed, at.value)
       == @missing(before, value, placed, at.value)
-        - factor * @from_row(row, target, value + 1, at.value - showing * value)
+        - factor * @from_row(row, target, value + 1, at.value - showing * @adds(value))
   } by {
     @changing_a_row(before.partial, target, now.partial[target], value, placed, placed, at.value)
     @extending_adds(
       now.partial[target],
       before.partial[target],
       row,
-      showing * value,
+      showing * @adds(value),
       factor,
       target,
       value + 1,
@@ -343,7 +352,7 @@ proof fn Problem.row_ends(self, row: [Nat], placed: Int, at: Int) {
 proof fn Problem.ends(self, now: Progress) {
   require now.partial.size <= @count, @misses_nothing(now, @ways.size, now.partial.size)
   claim every at: Whole {
-    ways_at(now.finished, at.value) == hands_making(@ways, 0, [], @count, @kept, at.value)
+    ways_at(now.finished, at.value) == hands_making(@ways, @points, 0, [], @count, @kept, at.value)
   } by {
     @rows_end(now.partial, now.partial.size, at.value)
   }

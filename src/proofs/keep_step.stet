@@ -65,6 +65,7 @@ spec fn ways_from(ways: [Nat], least: Int) -> Int {
 // The same as `hands_making`, but the first `above` dice show more than `least`.
 spec fn mixed_hands(
   ways: [Nat],
+  points: [Int],
   least: Int,
   hand: [Int],
   free: Int,
@@ -74,32 +75,52 @@ spec fn mixed_hands(
 ) -> Int {
   decreases above
 
-  if above <= 0 { return hands_making(ways, least, hand, free, kept, at) }
+  if above <= 0 {
+    return hands_making(ways, points, least, hand, free, kept, at)
+  }
+
   range_list(least + 1, ways.size).sum(index => {
     ways_at(ways, index)
-      * mixed_hands(ways, least, inserted(hand, index, :lowest), free, above - 1, kept, at)
+      * mixed_hands(ways, points, least, inserted(hand, index, :lowest), free, above - 1, kept, at)
   })
 }
 
 // No later die beats one that shows the least value, so it's sure to be kept.
-proof fn least_die_is_kept(ways: [Nat], least: Int, hand: [Int], left: Int, kept: Int, at: Int) {
+proof fn least_die_is_kept(
+  ways: [Nat],
+  points: [Int],
+  least: Int,
+  hand: [Int],
+  left: Int,
+  kept: Int,
+  at: Int,
+) {
   require kept >= 1, every die in hand { die >= least }
   decreases left
-  claim hands_making(ways, least, [least] + hand, left, kept, at)
-    == hands_making(ways, least, hand, left, kept - 1, at - least)
+  claim hands_making(ways, points, least, [least] + hand, left, kept, at)
+    == hands_making(ways, points, least, hand, left, kept - 1, at - points_at(points, least))
 
   if left <= 0 { return }
   prove every index in least..ways.size {
-    hands_making(ways, least, inserted([least] + hand, index, :lowest), left - 1, kept, at)
-      == hands_making(ways, least, inserted(hand, index, :lowest), left - 1, kept - 1, at - least)
+    hands_making(ways, points, least, inserted([least] + hand, index, :lowest), left - 1, kept, at)
+      == hands_making(
+        ways,
+        points,
+        least,
+        inserted(hand, index, :lowest),
+        left - 1,
+        kept - 1,
+        at - points_at(points, least),
+      )
   } by {
-    least_die_is_kept(ways, least, inserted(hand, index, :lowest), left - 1, kept, at)
+    least_die_is_kept(ways, points, least, inserted(hand, index, :lowest), left - 1, kept, at)
   }
 }
 
 // The next free die either shows the least value and is kept, or shows more.
 proof fn mixed_by_next_die(
   ways: [Nat],
+  points: [Int],
   least: Int,
   hand: [Int],
   free: Int,
@@ -109,29 +130,38 @@ proof fn mixed_by_next_die(
 ) {
   require least < ways.size, free >= 1, above >= 0, kept >= 1, every die in hand { die >= least }
   decreases (above, ways.size - least + 1)
-  claim mixed_hands(ways, least, hand, free, above, kept, at)
-    == ways_at(ways, least) * mixed_hands(ways, least, hand, free - 1, above, kept - 1, at - least)
-      + mixed_hands(ways, least, hand, free - 1, above + 1, kept, at)
+  claim mixed_hands(ways, points, least, hand, free, above, kept, at)
+    == ways_at(ways, least) * mixed_hands(
+      ways,
+      points,
+      least,
+      hand,
+      free - 1,
+      above,
+      kept - 1,
+      at - points_at(points, least),
+    ) + mixed_hands(ways, points, least, hand, free - 1, above + 1, kept, at)
 
   if above == 0 {
     prove inserted(hand, least, :lowest) == [least] + hand
-    least_die_is_kept(ways, least, hand, free - 1, kept, at)
+    least_die_is_kept(ways, points, least, hand, free - 1, kept, at)
     sum_same(
       range_list(least + 1, ways.size),
       index => ways_at(ways, index)
-        * mixed_hands(ways, least, inserted(hand, index, :lowest), free - 1, 0, kept, at),
+        * mixed_hands(ways, points, least, inserted(hand, index, :lowest), free - 1, 0, kept, at),
       index => ways_at(ways, index)
-        * hands_making(ways, least, inserted(hand, index, :lowest), free - 1, kept, at),
+        * hands_making(ways, points, least, inserted(hand, index, :lowest), free - 1, kept, at),
     )
     prove range_list(least, ways.size) == [least] + range_list(least + 1, ways.size)
   } else {
-    mixed_by_next_die_up_to(ways, least, hand, free, above - 1, kept, at, ways.size)
+    mixed_by_next_die_up_to(ways, points, least, hand, free, above - 1, kept, at, ways.size)
   }
 }
 
 // The same, after one more die that shows an index below `end`.
 proof fn mixed_by_next_die_up_to(
   ways: [Nat],
+  points: [Int],
   least: Int,
   hand: [Int],
   free: Int,
@@ -148,31 +178,41 @@ proof fn mixed_by_next_die_up_to(
   decreases (above + 1, end - least)
   claim range_list(least + 1, end).sum(index => {
     ways_at(ways, index)
-      * mixed_hands(ways, least, inserted(hand, index, :lowest), free, above, kept, at)
+      * mixed_hands(ways, points, least, inserted(hand, index, :lowest), free, above, kept, at)
   })
     == ways_at(ways, least) * range_list(least + 1, end).sum(index => {
       ways_at(ways, index) * mixed_hands(
         ways,
+        points,
         least,
         inserted(hand, index, :lowest),
         free - 1,
         above,
         kept - 1,
-        at - least,
+        at - points_at(points, least),
       )
     })
       + range_list(least + 1, end).sum(index => {
-        ways_at(ways, index)
-          * mixed_hands(ways, least, inserted(hand, index, :lowest), free - 1, above + 1, kept, at)
+        ways_at(ways, index) * mixed_hands(
+          ways,
+          points,
+          least,
+          inserted(hand, index, :lowest),
+          free - 1,
+          above + 1,
+          kept,
+          at,
+        )
       })
 
   if end == least + 1 { return }
-  mixed_by_next_die_up_to(ways, least, hand, free, above, kept, at, end - 1)
-  mixed_by_next_die(ways, least, inserted(hand, end - 1, :lowest), free, above, kept, at)
+  mixed_by_next_die_up_to(ways, points, least, hand, free, above, kept, at, end - 1)
+  mixed_by_next_die(ways, points, least, inserted(hand, end - 1, :lowest), free, above, kept, at)
 }
 
 proof fn mixed_with_none_free(
   ways: [Nat],
+  points: [Int],
   least: Int,
   hand: [Int],
   above: Int,
@@ -180,21 +220,22 @@ proof fn mixed_with_none_free(
   at: Int,
 ) {
   decreases above
-  claim mixed_hands(ways, least, hand, 0, above, kept, at)
-    == hands_making(ways, least + 1, hand, above, kept, at)
+  claim mixed_hands(ways, points, least, hand, 0, above, kept, at)
+    == hands_making(ways, points, least + 1, hand, above, kept, at)
 
   if above <= 0 { return }
   prove every index in least + 1..ways.size {
-    mixed_hands(ways, least, inserted(hand, index, :lowest), 0, above - 1, kept, at)
-      == hands_making(ways, least + 1, inserted(hand, index, :lowest), above - 1, kept, at)
+    mixed_hands(ways, points, least, inserted(hand, index, :lowest), 0, above - 1, kept, at)
+      == hands_making(ways, points, least + 1, inserted(hand, index, :lowest), above - 1, kept, at)
   } by {
-    mixed_with_none_free(ways, least, inserted(hand, index, :lowest), above - 1, kept, at)
+    mixed_with_none_free(ways, points, least, inserted(hand, index, :lowest), above - 1, kept, at)
   }
 }
 
 // Once no more dice are needed, every roll of the rest adds nothing.
 proof fn mixed_with_none_kept(
   ways: [Nat],
+  points: [Int],
   least: Int,
   hand: [Int],
   free: Int,
@@ -203,7 +244,7 @@ proof fn mixed_with_none_kept(
 ) {
   require free >= 0, above >= 0
   decreases free + above
-  claim mixed_hands(ways, least, hand, free, above, 0, at)
+  claim mixed_hands(ways, points, least, hand, free, above, 0, at)
     == if at == 0 {
       big.power(ways_from(ways, least), free) * big.power(ways_from(ways, least + 1), above)
     } else {
@@ -218,9 +259,10 @@ proof fn mixed_with_none_kept(
     }
 
     prove every index in least + 1..ways.size {
-      mixed_hands(ways, least, inserted(hand, index, :lowest), free, above - 1, 0, at) == rest
+      mixed_hands(ways, points, least, inserted(hand, index, :lowest), free, above - 1, 0, at)
+        == rest
     } by {
-      mixed_with_none_kept(ways, least, inserted(hand, index, :lowest), free, above - 1, at)
+      mixed_with_none_kept(ways, points, least, inserted(hand, index, :lowest), free, above - 1, at)
     }
 
     sum_scaled(
@@ -229,15 +271,15 @@ proof fn mixed_with_none_kept(
       index => ways_at(ways, index),
       index => {
         ways_at(ways, index)
-          * mixed_hands(ways, least, inserted(hand, index, :lowest), free, above - 1, 0, at)
+          * mixed_hands(ways, points, least, inserted(hand, index, :lowest), free, above - 1, 0, at)
       },
     )
   } else if free > 0 {
     rest = if at == 0 { big.power(ways_from(ways, least), free - 1) } else { 0 }
     prove every index in least..ways.size {
-      hands_making(ways, least, inserted(hand, index, :lowest), free - 1, 0, at) == rest
+      hands_making(ways, points, least, inserted(hand, index, :lowest), free - 1, 0, at) == rest
     } by {
-      mixed_with_none_kept(ways, least, inserted(hand, index, :lowest), free - 1, 0, at)
+      mixed_with_none_kept(ways, points, least, inserted(hand, index, :lowest), free - 1, 0, at)
     }
 
     sum_scaled(
@@ -246,7 +288,7 @@ proof fn mixed_with_none_kept(
       index => ways_at(ways, index),
       index => {
         ways_at(ways, index)
-          * hands_making(ways, least, inserted(hand, index, :lowest), free - 1, 0, at)
+          * hands_making(ways, points, least, inserted(hand, index, :lowest), free - 1, 0, at)
       },
     )
   }
@@ -255,6 +297,7 @@ proof fn mixed_with_none_kept(
 // The rolls in which fewer than `limit` dice show the least value, and higher dice fill the hand.
 spec fn hands_with_fewer(
   ways: [Nat],
+  points: [Int],
   least: Int,
   free: Int,
   above: Int,
@@ -266,19 +309,21 @@ spec fn hands_with_fewer(
 
   if limit <= 0 { return 0 }
   showing = limit - 1
-  hands_with_fewer(ways, least, free, above, kept, at, showing)
+  hands_with_fewer(ways, points, least, free, above, kept, at, showing)
     + ways_for_exactly(ways_at(ways, least), free, showing) * hands_making(
       ways,
+      points,
       least + 1,
       [],
       free + above - showing,
       kept - showing,
-      at - showing * least,
+      at - showing * points_at(points, least),
     )
 }
 
 proof fn fewer_by_next_die(
   ways: [Nat],
+  points: [Int],
   least: Int,
   free: Int,
   above: Int,
@@ -288,55 +333,84 @@ proof fn fewer_by_next_die(
 ) {
   require free >= 1
   decreases limit
-  claim hands_with_fewer(ways, least, free, above, kept, at, limit)
+  claim hands_with_fewer(ways, points, least, free, above, kept, at, limit)
     == ways_at(ways, least) * hands_with_fewer(
       ways,
+      points,
       least,
       free - 1,
       above,
       kept - 1,
-      at - least,
+      at - points_at(points, least),
       limit - 1,
-    ) + hands_with_fewer(ways, least, free - 1, above + 1, kept, at, limit)
+    ) + hands_with_fewer(ways, points, least, free - 1, above + 1, kept, at, limit)
 
   if limit > 0 {
-    fewer_by_next_die(ways, least, free, above, kept, at, limit - 1)
+    fewer_by_next_die(ways, points, least, free, above, kept, at, limit - 1)
   }
 }
 
-proof fn fewer_with_none_free(ways: [Nat], least: Int, above: Int, kept: Int, at: Int, limit: Int) {
+proof fn fewer_with_none_free(
+  ways: [Nat],
+  points: [Int],
+  least: Int,
+  above: Int,
+  kept: Int,
+  at: Int,
+  limit: Int,
+) {
   require limit >= 1
   decreases limit
-  claim hands_with_fewer(ways, least, 0, above, kept, at, limit)
-    == hands_making(ways, least + 1, [], above, kept, at)
+  claim hands_with_fewer(ways, points, least, 0, above, kept, at, limit)
+    == hands_making(ways, points, least + 1, [], above, kept, at)
 
   if limit > 1 {
-    fewer_with_none_free(ways, least, above, kept, at, limit - 1)
+    fewer_with_none_free(ways, points, least, above, kept, at, limit - 1)
   }
 }
 
 // Either too few dice show the least value, or enough do to fill the hand with it.
-proof fn splits_by_least_value(ways: [Nat], least: Int, free: Int, above: Int, kept: Int, at: Int) {
+proof fn splits_by_least_value(
+  ways: [Nat],
+  points: [Int],
+  least: Int,
+  free: Int,
+  above: Int,
+  kept: Int,
+  at: Int,
+) {
   require least < ways.size, free >= 0, above >= 0, kept >= 0
   decreases free
 
   spec showing = ways_at(ways, least)
   spec higher = ways_from(ways, least + 1)
-  claim mixed_hands(ways, least, [], free, above, kept, at)
-    == hands_with_fewer(ways, least, free, above, kept, at, kept)
-      + if at == kept * least { ways_for_enough(showing, higher, free, above, kept) } else { 0 }
+  claim mixed_hands(ways, points, least, [], free, above, kept, at)
+    == hands_with_fewer(ways, points, least, free, above, kept, at, kept)
+      + if at == kept * points_at(points, least) {
+        ways_for_enough(showing, higher, free, above, kept)
+      } else {
+        0
+      }
 
   if kept == 0 {
-    mixed_with_none_kept(ways, least, [], free, above, at)
+    mixed_with_none_kept(ways, points, least, [], free, above, at)
   } else if free == 0 {
-    mixed_with_none_free(ways, least, [], above, kept, at)
-    fewer_with_none_free(ways, least, above, kept, at, kept)
+    mixed_with_none_free(ways, points, least, [], above, kept, at)
+    fewer_with_none_free(ways, points, least, above, kept, at, kept)
     never_enough(showing, higher, above, kept)
   } else {
-    mixed_by_next_die(ways, least, [], free, above, kept, at)
-    fewer_by_next_die(ways, least, free, above, kept, at, kept)
+    mixed_by_next_die(ways, points, least, [], free, above, kept, at)
+    fewer_by_next_die(ways, points, least, free, above, kept, at, kept)
     enough_by_next_die(showing, higher, free, above, kept)
-    splits_by_least_value(ways, least, free - 1, above, kept - 1, at - least)
-    splits_by_least_value(ways, least, free - 1, above + 1, kept, at)
+    splits_by_least_value(
+      ways,
+      points,
+      least,
+      free - 1,
+      above,
+      kept - 1,
+      at - points_at(points, least),
+    )
+    splits_by_least_value(ways, points, least, free - 1, above + 1, kept, at)
   }
 }

@@ -102,7 +102,8 @@ spec fn hands_after(
 ) -> Int {
   opaque
   range_list(from, to).sum(index => {
-    ways_at(ways, index) * hands_making(ways, 0, inserted(hand, index, :lowest), left, kept, at)
+    ways_at(ways, index)
+      * hands_making(ways, indexes_of(ways), 0, inserted(hand, index, :lowest), left, kept, at)
   })
 }
 
@@ -120,11 +121,20 @@ proof fn hands_after_either_end(
   spec all = hands_after(ways, hand, left, kept, at, from, to)
   claim all
     == hands_after(ways, hand, left, kept, at, from + 1, to)
-      + ways_at(ways, from) * hands_making(ways, 0, inserted(hand, from, :lowest), left, kept, at)
+      + ways_at(ways, from) * hands_making(
+        ways,
+        indexes_of(ways),
+        0,
+        inserted(hand, from, :lowest),
+        left,
+        kept,
+        at,
+      )
   claim all
     == hands_after(ways, hand, left, kept, at, from, to - 1)
       + ways_at(ways, to - 1) * hands_making(
         ways,
+        indexes_of(ways),
         0,
         inserted(hand, to - 1, :lowest),
         left,
@@ -153,8 +163,15 @@ proof fn kept_pool_is_hands(
 ) {
   require is_kept_hand(pool, keep, ways, hand, indexes), left >= 0, hand.size + left >= keep.count
   decreases (left, ways.size + 1)
-  claim ways_to_finish(pool, hand, left, total)
-    == hands_making(ways, 0, indexes, left, keep.count, index_total(pool.die, keep, total))
+  claim ways_to_finish(pool, hand, left, total) == hands_making(
+    ways,
+    indexes_of(ways),
+    0,
+    indexes,
+    left,
+    keep.count,
+    index_total(pool.die, keep, total),
+  )
 
   if left == 0 {
     indexes_add_up_alike(indexes, ranked(hand, keep.end), pool.die, keep.end, keep.count)
@@ -203,11 +220,12 @@ spec fn is_counted(sum: Tally, pool: Pool, ways: [Nat]) -> Bool {
       ways_at(sum.ways, at.value) == picks_making(ways, pool.count, at.value)
     }
     some(keep) if keep.end == :lowest => sum.lowest.value() == keep.count and every at: Whole {
-      ways_at(sum.ways, at.value) == hands_making(ways, 0, [], pool.count, keep.count, at.value)
+      ways_at(sum.ways, at.value)
+        == hands_making(ways, indexes_of(ways), 0, [], pool.count, keep.count, at.value)
     }
     some(keep) => every at: Whole {
       sum.ways_to_roll(keep.count * ways.size - at.value)
-        == hands_making(ways.reversed(), 0, [], pool.count, keep.count, at.value)
+        == hands_making(ways.reversed(), indexes_of(ways), 0, [], pool.count, keep.count, at.value)
     }
   }
 }
