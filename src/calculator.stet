@@ -4,13 +4,14 @@ part proofs/pool, proofs/terms
 import big { Integer, Nat }
 import ./die { tally_die }
 import ./expression { Die, End, Keep, Pool, Term }
-import ./keep { hands_making, indexes_of, keep_highest, keep_lowest }
+import ./keep { hands_making, indexes_of, keep_highest, keep_lowest, keep_scores }
 import ./meaning {
   all_die_ways, all_ways, die_ways, inserted, pool_ways, ranked, signed, top_value, ways_to_finish,
   ways_to_total,
 }
 import ./odds { Odds, weighted_totals }
-import ./states { Needs, outcomes_in, outcomes_in_pool, sum_totals }
+import ./scores { Scores }
+import ./states { Needs, die_spread, outcomes_in, outcomes_in_pool, sum_totals }
 import ./tally { Meter, Tally, no_pairs_outside, pairs_making, picks_making, sum_of, ways_at }
 import ./whole { Whole }
 
@@ -127,19 +128,27 @@ fn tally_terms(terms: [Term], edit meter: Meter) -> Tally {
   sum
 }
 
-// Keeping comes last, so it compares the dice by their values after rerolls and explosions.
+// Keeping compares the dice by their values after rerolls and explosions, and scoring comes last.
 fn tally_pool(pool: Pool, edit meter: Meter) -> Tally {
   claim counts_pool(result, pool)
-  claim result.ways.size == (pool.keep?.count else pool.count) * (top_value(pool.die) - 1) + 1
+  claim result.ways.size == (pool.keep?.count else pool.count) * die_spread(pool) + 1
   claim meter.outcomes == old meter.outcomes + outcomes_in_pool(pool)
   claim sum_of(result.ways) == big.power(all_die_ways(pool.die), pool.count)
 
   die = tally_die(pool.die)
   meter.outcomes += die.ways.size
-  sum = match pool.keep {
-    none => die.repeated(pool.count, edit meter)
-    some(Keep { end: :highest, count }) => keep_highest(die, pool.count, count, edit meter)
-    some(Keep { end: :lowest, count }) => keep_lowest(die, pool.count, count, edit meter)
+  sum = if pool.scoring is some(scoring) {
+    scores = Scores.of(pool.die, scoring)
+    match pool.keep {
+      none => scores.tally(die).repeated(pool.count, edit meter)
+      some(keep) => keep_scores(die, scores, pool.count, keep, edit meter)
+    }
+  } else {
+    match pool.keep {
+      none => die.repeated(pool.count, edit meter)
+      some(Keep { end: :highest, count }) => keep_highest(die, pool.count, count, edit meter)
+      some(Keep { end: :lowest, count }) => keep_lowest(die, pool.count, count, edit meter)
+    }
   }
 
   prove every total: Whole {

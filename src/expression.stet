@@ -29,7 +29,8 @@ pub data Scoring {
   failures: Faces = Faces([]),
 }
 
-pub data Pool { count: Positive, die: Die, keep: Keep? = none }
+// With `scoring`, a pool is worth its score in place of its sum.
+pub data Pool { count: Positive, die: Die, keep: Keep? = none, scoring: Scoring? = none }
   where keep is not some(rule) or rule.count <= count
 
 pub type Operand = number(Int) | pool(Pool)

@@ -261,3 +261,59 @@ test "rolls that can't happen don't count as long numbers" with scenarios {
     expect run_command("1000d4rr3..4kh2 --max-states 30") == run_command("1000d2kh2")
   })
 }
+
+test "a pool with counting rules is worth its score" with scenarios {
+  exploding = """
+    total  probability
+       -2  1/100
+       -1  61/500
+        0  4243/10000
+        1  16181/50000
+        2  100441/1000000
+        3  1077/62500
+        4  1121/500000
+        5  39/250000
+        6  9/1000000
+    average: 111/250
+
+    """
+
+  every_rule = """
+    total  probability
+       -2  575/4096
+       -1  15/4096
+        0  3379/16384
+        1  675/8192
+        2  46015/262144
+        3  36015/262144
+        4  9895/131072
+        5  11925/131072
+        6  10775/262144
+        7  7725/262144
+        8  2275/131072
+    average: 250325/131072 = 1 + 119253/131072
+
+    """
+
+  subtracted = """
+    total  probability
+       -3  1/9
+       -1  4/9
+        1  4/9
+    average: -1/3
+
+    """
+
+  with_tool(() => {
+    expect run_command("2d10e2cs8..10cf1") == CommandResult { stdout: exploding }
+    expect run_command("'3D4 CF3 KH2 CD4 E1 RO1 CS2,2'") == CommandResult { stdout: every_rule }
+    expect run_command("1 - 2d6cd5,6") == CommandResult { stdout: subtracted }
+  })
+}
+
+test "a face in two counting rules is refused" with scenarios {
+  with_tool(() => {
+    expect run_command("5d10cs7..10cd10")
+      == refusal("face 10 is already counted by an earlier rule", "5d10cs7..10", "cd10")
+  })
+}

@@ -95,9 +95,15 @@ pub spec fn ranked(hand: [Int], end: End) -> [Int] {
 
 pub spec fn first_dice(hand: [Int], count: Int) -> [Int] { hand[..max(min(count, hand.size), 0)] }
 
-// What a pool's dice add up to. Keeping comes last, so it sees each die's final value.
-pub spec fn total_of(hand: [Int], keep: Keep?) -> Int {
-  if keep is some(rule) { first_dice(ranked(hand, rule.end), rule.count).sum() } else { hand.sum() }
+// What a die that ends on `value` adds to its pool, if it's kept.
+pub spec fn worth(pool: Pool, value: Int) -> Int {
+  if pool.scoring is some(scoring) { die_score(scoring, pool.die.sides, value) } else { value }
+}
+
+// What a pool's dice come to. Keeping sees each die's final value, and scoring comes after it.
+pub spec fn total_of(pool: Pool, hand: [Int]) -> Int {
+  kept = if pool.keep is some(rule) { first_dice(ranked(hand, rule.end), rule.count) } else { hand }
+  kept.sum(value => worth(pool, value))
 }
 
 // The ways for a pool to come to `total`, once it has rolled `hand` and has `left` dice to go.
@@ -105,7 +111,7 @@ pub spec fn ways_to_finish(pool: Pool, hand: [Int], left: Int, total: Int) -> In
   decreases left
 
   if left <= 0 {
-    return if total_of(hand, pool.keep) == total { 1 } else { 0 }
+    return if total_of(pool, hand) == total { 1 } else { 0 }
   }
 
   range_list(1, top_value(pool.die) + 1).sum(value => {
@@ -115,13 +121,17 @@ pub spec fn ways_to_finish(pool: Pool, hand: [Int], left: Int, total: Int) -> In
 
 pub spec fn pool_ways(pool: Pool, total: Int) -> Int { ways_to_finish(pool, [], pool.count, total) }
 
+// No pool comes to more than this, or less than its negative, since a roll adds at least 1 to a
+// die's value and scores at most 2.
+pub spec fn pool_bound(pool: Pool) -> Int { 2 * pool.count * top_value(pool.die) }
+
 // The ways for the terms to add up to `total`.
 pub spec fn ways_to_total(terms: [Term], total: Int) -> Int {
   last = terms.last() else return if total == 0 { 1 } else { 0 }
   earlier = terms[..terms.size - 1]
   match last.operand {
     :number(number) => ways_to_total(earlier, total - signed(last, number))
-    :pool(pool) => range_list(0, pool.count * top_value(pool.die) + 1).sum(value => {
+    :pool(pool) => range_list(-pool_bound(pool), pool_bound(pool) + 1).sum(value => {
       pool_ways(pool, value) * ways_to_total(earlier, total - signed(last, value))
     })
   }

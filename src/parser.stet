@@ -2,14 +2,14 @@
 //
 //     expression = ["+" | "-"] term {("+" | "-") term}
 //     term       = number | [number] "d" number {rule}
-//     rule       = ("ro" | "rr") faces | "e" number | ("kh" | "kl") number
+//     rule       = ("ro" | "rr" | "cs" | "cd" | "cf") faces | "e" number | ("kh" | "kl") number
 //     faces      = range {"," range}
 //     range      = number [".." number]
 //
 // Two likely slips are refused: a dash directly between a face and a digit, as in "2d6ro1-2", which
 // may be meant as a range, and a space before the "d" of "5 d6", where a sign may be missing.
 import scan { Scanner }
-import ./expression { Die, End, Keep, Operand, Pool, Positive, Reroll, Term }
+import ./expression { Die, End, Keep, Operand, Pool, Positive, Reroll, Scoring, Term }
 import ./faces { FaceRange, Faces }
 
 const digits = ascii_set("0123456789")
@@ -22,7 +22,12 @@ pub fn parse(text: Str) -> List<Term> {
     is_subtracted = input.eat_token("-")
     has_sign = is_subtracted or input.eat_token("+")
     if not has_sign and terms.last() is some(previous) {
-      rules = if previous.operand is :pool(_) { "a rule (ro, rr, e, kh or kl), " } else { "" }
+      rules = if previous.operand is :pool(_) {
+        "a rule (ro, rr, e, kh, kl, cs, cd or cf), "
+      } else {
+        ""
+      }
+
       fail input.error("expected {rules}+ or -")
     }
 
@@ -54,7 +59,7 @@ fn parse_operand(edit input: Scanner) -> Operand {
 // Reads what follows the "d".
 fn parse_pool(edit input: Scanner, count: Positive) -> Pool {
   sides = parse_positive(edit input, "the number of sides")
-  var die = Die { sides }, keep: Keep? = none
+  var die = Die { sides }, keep: Keep? = none, scoring: Scoring? = none
   loop {
     start = token_start(edit input)
     if input.eat_token("r") {
@@ -64,11 +69,7 @@ fn parse_pool(edit input: Scanner, count: Positive) -> Pool {
 
       // allow(slow-guard): it runs once for a pool, over the ranges that were just read.
       die.reroll = parse_reroll(edit input, sides)
-      if is_at_dash_between_digits(input) {
-        fail input.error(
-          `a range of faces is written with "..", and to subtract, put a space before the dash`
-        )
-      }
+      refuse_dash_as_range(input)
     } else if input.eat_token("e") {
       if die.explosions > 0 {
         fail input.error_at(start, "a pool can have only one explode rule")
@@ -81,8 +82,11 @@ fn parse_pool(edit input: Scanner, count: Positive) -> Pool {
       }
 
       keep = parse_keep(edit input, count)
+    } else if input.eat_token("c") {
+      scoring = parse_scoring(edit input, start, sides, scoring else Scoring {})
+      refuse_dash_as_range(input)
     } else {
-      return Pool { count, die, keep }
+      return Pool { count, die, keep, scoring }
     }
   }
 }
@@ -125,21 +129,73 @@ fn parse_reroll(edit input: Scanner, sides: Positive) -> Reroll {
 fn parse_faces(edit input: Scanner, sides: Positive) -> Faces {
   var ranges = List<FaceRange>()
   loop {
-    start = token_start(edit input)
-    low = parse_face(edit input, sides)
-    high = if input.eat_token("..") { parse_face(edit input, sides) } else { low }
-    if high < low {
-      fail input.error_at(start, "a range of faces has to go from low to high")
-    }
-
-    ranges.push(FaceRange { low, high })
+    ranges.push(parse_range(edit input, sides, "a face to reroll"))
     if not input.eat_token(",") { return Faces(ranges) }
   }
 }
 
-fn parse_face(edit input: Scanner, sides: Positive) -> Int {
+// Reads what follows the "c" at `start`, and returns the pool's counting rules with this one added.
+fn parse_scoring(
+  edit input: Scanner,
+  start: Size,
+  sides: Positive,
+  take scoring: Scoring,
+) -> Scoring {
+  earlier = copy scoring
+  edit faces = if input.eat("s") {
+    scoring.successes
+  } else if input.eat("d") {
+    scoring.doubles
+  } else if input.eat("f") {
+    scoring.failures
+  } else {
+    fail input.error("expected cs to score 1, cd to score 2, or cf to score -1")
+  }
+
+  if not faces.is_empty() {
+    fail input.error_at(start, "a pool can have only one {input.text_since(start)} rule")
+  }
+
+  faces = parse_counted_faces(edit input, start, sides, earlier)
+  scoring
+}
+
+// A face that an earlier rule has is marked at `start`, so it comes before any later mistake.
+fn parse_counted_faces(
+  edit input: Scanner,
+  start: Size,
+  sides: Positive,
+  earlier: Scoring,
+) -> Faces {
+  var ranges = List<FaceRange>()
+  loop {
+    range = parse_range(edit input, sides, "a face to count")
+    taken = earlier.successes.first_in(range)
+      else earlier.doubles.first_in(range)
+      else earlier.failures.first_in(range)
+    if taken is some(face) {
+      fail input.error_at(start, "face {face} is already counted by an earlier rule")
+    }
+
+    ranges.push(range)
+    if not input.eat_token(",") { return Faces(ranges) }
+  }
+}
+
+fn parse_range(edit input: Scanner, sides: Positive, meaning: Str) -> FaceRange {
   start = token_start(edit input)
-  face = parse_number(edit input, "a face to reroll")
+  low = parse_face(edit input, sides, meaning)
+  high = if input.eat_token("..") { parse_face(edit input, sides, meaning) } else { low }
+  if high < low {
+    fail input.error_at(start, "a range of faces has to go from low to high")
+  }
+
+  FaceRange { low, high }
+}
+
+fn parse_face(edit input: Scanner, sides: Positive, meaning: Str) -> Int {
+  start = token_start(edit input)
+  face = parse_number(edit input, meaning)
   if not (1 <= face <= sides) { fail input.error_at(start, "a d{sides} has no face {face}") }
   face
 }
@@ -158,9 +214,14 @@ fn parse_number(edit input: Scanner, meaning: Str) -> Int {
   word.to_int() else fail input.error_at(start, "a number can't be above {Int.max_value()}")
 }
 
-fn is_at_dash_between_digits(input: Scanner) -> Bool {
-  input.text.bytes[..input.offset()].last() is some('0'..='9')
-    and input.rest.bytes is ['-', '0'..='9', ..]
+// Call this just after a list of faces.
+fn refuse_dash_as_range(input: Scanner) {
+  follows_digit = input.text.bytes[..input.offset()].last() is some('0'..='9')
+  if follows_digit and input.rest.bytes is ['-', '0'..='9', ..] {
+    fail input.error(
+      `a range of faces is written with "..", and to subtract, put a space before the dash`
+    )
+  }
 }
 
 // Skips any spaces, and returns the offset of what follows them.

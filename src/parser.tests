@@ -24,7 +24,7 @@ test "a mistake is reported where it is" {
   expect mistake("2d") == "2: expected the number of sides"
   expect mistake("2d 0") == "3: the number of sides can't be 0"
   expect mistake("1 + 0d6") == "4: the number of dice can't be 0"
-  expect mistake("2d1 0") == "4: expected a rule (ro, rr, e, kh or kl), + or -"
+  expect mistake("2d1 0") == "4: expected a rule (ro, rr, e, kh, kl, cs, cd or cf), + or -"
   expect mistake("1.5") == "1: expected + or -"
   expect mistake("d9223372036854775808") == "1: a number can't be above 9223372036854775807"
 }
@@ -57,7 +57,7 @@ test "a misplaced dash or space is reported only if it's the first mistake" {
   expect mistake("d6ro7-2") == "4: a d6 has no face 7"
   expect mistake("d6ro3..2-1") == "4: a range of faces has to go from low to high"
   expect mistake("d6rr1..6-2") == "4: rerolling every face would never end"
-  expect mistake("2d6kh1 d6") == "7: expected a rule (ro, rr, e, kh or kl), + or -"
+  expect mistake("2d6kh1 d6") == "7: expected a rule (ro, rr, e, kh, kl, cs, cd or cf), + or -"
   expect mistake(each("2 d0", "2 d6ro1-2")).starts_with("2: remove the space")
   expect mistake(each("d6ro1-0d6", "d6ro1-2 d6")).starts_with("5: a range of faces is written")
 }
@@ -75,6 +75,28 @@ test "a pool keeps from one of its dice to all of them" {
   expect mistake("4d6kh5") == "5: can't keep 5 of 4 dice"
   expect mistake("4d6kh3kl2") == "6: a pool can have only one keep rule"
   expect mistake("4d6kh4") == "no mistake"
+}
+
+test "a counting rule has to name real faces, and comes once" {
+  expect mistake(each("d6c", "d6c5", "d6c s5"))
+    == "3: expected cs to score 1, cd to score 2, or cf to score -1"
+
+  rule = each("cs", "cd", "cf")
+  expect mistake("d6{rule}") == "4: expected a face to count"
+  expect mistake("d6{rule}0") == "4: a d6 has no face 0"
+  expect mistake("d6{rule}5..7") == "7: a d6 has no face 7"
+  expect mistake("d6{rule}1e1{rule}2") == "7: a pool can have only one {rule} rule"
+  expect mistake("d6{rule}5-6").starts_with("5: a range of faces is written")
+  expect mistake(each("d6{rule}1..6", "d6{rule}2,2", "d6rr2{rule}2", "d6{rule}5 -6"))
+    == "no mistake"
+}
+
+test "a face in two counting rules is marked at the later one, unless a mistake comes first" {
+  expect mistake("5d10cs7..10cd10") == "11: face 10 is already counted by an earlier rule"
+  expect mistake("d6cf3cs6 cd1..4") == "9: face 3 is already counted by an earlier rule"
+  expect mistake(each("d6cd6cf6,7", "d6cd6cf6,", "d6cd6cf6-2")).starts_with("5: face 6 is already")
+  expect mistake("d6cd6cf7,6") == "7: a d6 has no face 7"
+  expect mistake("d6cs1,3cd2,4cf5..6 + d6cs6") == "no mistake"
 }
 
 test "the order that rules are written in makes no difference" {

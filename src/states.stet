@@ -8,6 +8,7 @@ import ./die { count_die_ways, settled_ways }
 import ./expression { Die, Pool, Positive, Term }
 import ./keep { outcomes_in_last_rows, outcomes_to_keep }
 import ./meaning { all_die_ways, all_ways, top_value }
+import ./scores { score_spread, spread_of }
 import ./tally { outcomes_to_repeat }
 
 // A partial outcome whose count of ways fits in this many bits is one state.
@@ -33,22 +34,30 @@ pub fn Needs.states(self) -> Integer {
   @outcomes.mul(@states_per_outcome())
 }
 
+// How far apart the least and the most that one die adds to its pool can be.
+pub spec fn die_spread(pool: Pool) -> Int {
+  if pool.scoring is some(scoring) {
+    score_spread(pool.die, scoring)
+  } else {
+    top_value(pool.die) - 1
+  }
+}
+
 // The totals that a term's tally has room for.
 pub spec fn term_totals(term: Term) -> Int {
   :pool(pool) = term.operand else return 1
-  (pool.keep?.count else pool.count) * (top_value(pool.die) - 1) + 1
+  (pool.keep?.count else pool.count) * die_spread(pool) + 1
 }
 
 pub spec fn sum_totals(terms: [Term]) -> Int { terms.sum(term => term_totals(term) - 1) + 1 }
 
 pub spec fn outcomes_in_pool(pool: Pool) -> Int {
   values = top_value(pool.die)
-  values
-    + if pool.keep is some(keep) {
-      outcomes_to_keep(values, keep.count)
-    } else {
-      outcomes_to_repeat(values, pool.count)
-    }
+  values + match pool.keep {
+    none => outcomes_to_repeat(die_spread(pool) + 1, pool.count)
+    some(keep) if pool.scoring is none => outcomes_to_keep(values, keep.count)
+    some(keep) => values * outcomes_in_last_rows(die_spread(pool), keep.count, keep.count)
+  }
 }
 
 // The partial outcomes that the counting goes through.
@@ -97,7 +106,7 @@ pub fn Needs.of(terms: [Term]) -> Needs {
     }
 
     // Each running total is paired with each of the pool's totals.
-    spread = die_values(pool.die).sub_int(1).mul_int(pool.keep?.count else pool.count)
+    spread = spread_per_die(pool).mul_int(pool.keep?.count else pool.count)
     outcomes = outcomes.add(pool_outcomes(pool)).add(totals.mul(spread.add_int(1)))
     totals = totals.add(spread)
   }
@@ -108,6 +117,16 @@ pub fn Needs.of(terms: [Term]) -> Needs {
 // The values from 1 to the die's highest, including any that can't come up.
 fn die_values(die: Die) -> Integer {
   Integer.from_int(die.explosions).add_int(1).mul_int(die.sides)
+}
+
+fn spread_per_die(pool: Pool) -> Integer {
+  claim result.value() == die_spread(pool)
+
+  if pool.scoring is some(scoring) {
+    spread_of(pool.die, scoring)
+  } else {
+    die_values(pool.die).sub_int(1)
+  }
 }
 
 fn bits_in(terms: [Term]) -> Integer {
@@ -169,17 +188,20 @@ fn pool_outcomes(pool: Pool) -> Integer {
   claim result.value() == outcomes_in_pool(pool)
 
   values = die_values(pool.die)
+  spread = spread_per_die(pool)
   counting = if pool.keep is some(keep) {
-    // At the value with index v, the row for p placed dice has p * v + 1 totals, and each of those
-    // goes on in kept - p ways. This is the sum over every v and p.
+    // At each value, the row for p placed dice has p * m + 1 totals, and each of those goes on in
+    // kept - p ways. In a sum, m is the value's index, and in a score it's the spread. This adds
+    // them up over every value and p.
+    every_m = if pool.scoring is none { choose(values, 2) } else { values.mul(spread) }
     proof kept_by_formula(values.value(), keep.count)
     after_kept = Integer.from_int(keep.count).add_int(1)
-    values.mul(choose(after_kept, 2)).add(choose(values, 2).mul(choose(after_kept, 3)))
+    values.mul(choose(after_kept, 2)).add(every_m.mul(choose(after_kept, 3)))
   } else {
-    // After n dice there are n * (values - 1) + 1 totals, and each is paired with every value.
-    proof repeated_by_formula(values.value(), pool.count)
-    totals = choose(Integer.from_int(pool.count), 2).mul(values.sub_int(1)).add_int(pool.count)
-    totals.mul(values)
+    // After n dice there are n * spread + 1 totals, and each is paired with all that a die can add.
+    proof repeated_by_formula(spread.value() + 1, pool.count)
+    totals = choose(Integer.from_int(pool.count), 2).mul(spread).add_int(pool.count)
+    totals.mul(spread.add_int(1))
   }
 
   values.add(counting)

@@ -12,6 +12,13 @@ test "small expressions need the states that can be counted by hand" {
   expect states("2d20kh1") == "{20 + 20 + 20}"
 }
 
+test "a score needs states for its own totals, and for each value of the die" {
+  expect states("2d6cs5,6") == "{6 + (1 * 2 + 2 * 2) + 3}"
+  expect states("d10e2cs8..10cf1") == "{30 + 5 + 5}"
+  expect states("d10e2cs8cf1") == "{30 + 3 + 3}"
+  expect states("3d6kh2cd6") == "{6 + 6 * (1 * 2 + 3 * 1) + 5}"
+}
+
 test "a long count weighs the square of its thousands of bits, rounded up" {
   expect states("1000d2kh1") == "6"
   expect states("1001d2kh1") == "12"
