@@ -10,6 +10,8 @@ table Rules  | text: Str {
   repeatedly | "rr2"
   exploding  | "e2"
   both       | "ro2e1"
+  scored     | "e2cs2cf1"
+  top_fails  | "ro1e1cf2cd1"
 }
 
 // These pools are too large for the model, which lists every roll.
@@ -39,7 +41,10 @@ test "larger pools meet their forecast, and their probabilities add up to one" (
 }
 
 const numbers: List<Text> = ["0", "1", "2", "3", "6", "40", "9223372036854775807", ""]
-const symbols: List<Text> = ["d", "+", "-", "ro", "rr", ",", "..", "e", "kh", "kl", " ", "é"]
+
+const symbols: List<Text> = [
+  "d", "+", "-", "ro", "rr", ",", "..", "e", "kh", "kl", "cs", "cd", "cf", " ", "é",
+]
 
 test "any jumble of symbols is answered or refused" (start: u8, pieces: List<(u8, u8)>) {
   var text = "{numbers[start % numbers.size]}d6"
@@ -57,7 +62,19 @@ test "any jumble of symbols is answered or refused" (start: u8, pieces: List<(u8
 }
 
 test "the largest numbers are refused, even under the highest limit" {
-  pattern = each("Nd6", "dN", "d6eN", "Nd1kl1", "Nd1khN", "dNrr2..N", "NdNro1..NeNkhN")
+  pattern = each(
+    "Nd6",
+    "dN",
+    "d6eN",
+    "Nd1kl1",
+    "Nd1khN",
+    "dNrr2..N",
+    "NdNro1..NeNkhN",
+    "Nd6cs6",
+    "dNcs1..N",
+    "d6eNcd6",
+    "NdNeNkhNcfN",
+  )
   terms = parser.parse(pattern.replace("N", "{Int.max_value()}"))
   expect calculate(terms, highest_limit) fails TooLarge { .. }
 }

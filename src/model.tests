@@ -6,7 +6,13 @@ type Explosions = Int where 0 <= it <= 2
 type KeepRule = keep_all | highest(Few) | lowest(Few)
 type RerollRule = no_reroll | once | repeatedly
 
-// `marks` says which faces are rerolled.
+table CountRule | score: Int {
+  cs            | 1
+  cd            | 2
+  cf            | -1
+}
+
+// `marks` says which faces are rerolled, and `counted` which rule lists each face.
 pub data SamplePool {
   count: Few,
   sides: Few,
@@ -14,6 +20,7 @@ pub data SamplePool {
   marks: [Bool; 4],
   explosions: Explosions,
   keep: KeepRule,
+  counted: [CountRule?; 4]? = none,
 }
 
 pub data Sample { first: SamplePool, second: SamplePool?, subtracts: Bool, bonus: i8 }
@@ -32,16 +39,23 @@ fn SamplePool.rerolled(self) -> List<Int> {
   faces
 }
 
+fn SamplePool.rule_for(self, face: Int) -> CountRule? { (try @counted)[face - 1] }
+
+fn SamplePool.faces_under(self, rule: CountRule) -> List<Int> {
+  List.filled_by(@sides, index => index + 1).filter(face => @rule_for(face) == rule)
+}
+
 // Ways to write the same faces.
 type Listing = one_by_one | ranges | backward | overlapping
 type RuleOrder = Int where 0 <= it <= 5
 
 const rule_orders = [[0, 1, 2], [0, 2, 1], [1, 0, 2], [1, 2, 0], [2, 0, 1], [2, 1, 0]]
 
-// The choices in writing an expression, none of which should change its odds. `capitals` and
-// `spaces` are used in turn for its parts.
+// The choices in writing an expression, none of which should change its odds. `count_places` puts
+// each counting rule among the others. `capitals` and `spaces` are used in turn for its parts.
 pub data Spelling {
   order: RuleOrder,
+  count_places: [u8; 3],
   listing: Listing,
   writes_one_die: Bool,
   leads_with_plus: Bool,
@@ -81,9 +95,17 @@ fn SamplePool.parts(self, spelling: Spelling) -> List<Text> {
     :lowest(kept) => rules[2] = ["kl", "{min(kept, @count)}"]
   }
 
+  var ordered = rule_orders[spelling.order].map(rule => rules[rule])
+  for rule in CountRule.all {
+    faces = @faces_under(rule)
+    if faces.is_empty() { continue }
+    place = spelling.count_places[Int(rule)] % (ordered.size + 1)
+    ordered.insert(place, ["{rule.name}"] + spelling.listing.parts(faces))
+  }
+
   var parts: List<Text> = ["d", "{@sides}"]
   if @count > 1 or spelling.writes_one_die { parts.insert(0, "{@count}") }
-  for rule in rule_orders[spelling.order] { parts.extend(rules[rule]) }
+  for rule in ordered { parts.extend(rule) }
   parts
 }
 
@@ -101,7 +123,9 @@ fn Sample.parts(self, spelling: Spelling) -> List<Text> {
 
 fn is_number(part: Str) -> Bool { part[0].is_digit() }
 
-fn is_face(parts: [Text], at: Int) -> Bool { parts.get(at - 1) is some("ro" | "rr" | "," | "..") }
+fn is_face(parts: [Text], at: Int) -> Bool {
+  parts.get(at - 1) is some("ro" | "rr" | "cs" | "cd" | "cf" | "," | "..")
+}
 
 fn is_d_after_count(parts: [Text], at: Int) -> Bool {
   parts[at] == "d" and at > 0 and is_number(parts[at - 1])
@@ -149,46 +173,52 @@ pub fn Sample.cuts_after_counts(self, spelling: Spelling) -> List<(Text, Text)> 
   spelling.cuts(parts, at => is_d_after_count(parts, at))
 }
 
-// Every list of `length` numbers from `choices`.
-fn sequences(choices: [Int], length: Int) -> List<List<Int>> {
-  if length == 0 { return [List<Int>()] }
+// Every list of `length` items from `choices`.
+fn sequences<T: Plain>(choices: [T], length: Int) -> List<List<T>> {
+  if length == 0 { return [List<T>()] }
   sequences(choices, length - 1).flat_map(start => choices.map(choice => start + [choice]))
 }
 
-// Plays one die, given its first roll, its reroll and its extra rolls. Returns none if it has to
-// start again.
-fn SamplePool.play_die(self, rolls: [Int]) -> Int? {
+// Plays one die, given its first roll, its reroll and its extra rolls. Returns the rolls that
+// stand, or none if it has to start again.
+fn SamplePool.play_die(self, rolls: [Int]) -> List<Int>? {
   var face = rolls[0]
   if @rerolled().has(face) {
     if @reroll == :repeatedly { return none }
     face = rolls[1]
   }
 
-  var value = face
+  var standing: List<Int> = [face]
   for extra in rolls[2..] {
     if face != @sides { break }
     face = extra
-    value += extra
+    standing.push(extra)
   }
 
-  value
+  standing
 }
 
 fn SamplePool.outcomes(self) -> Outcomes {
-  var die = Outcomes(), pool = Outcomes()
+  is_scored = CountRule.all.any(rule => not @faces_under(rule).is_empty())
+
+  // A die ends with a sum and a score.
+  var die = Map<(Int, Int), i128>(), pool = Outcomes()
   for rolls in sequences(List.filled_by(@sides, index => index + 1), 2 + @explosions) {
-    if @play_die(rolls) is some(value) { die.get_or_insert(value, 0) += 1 }
+    faces = @play_die(rolls) else continue
+    die.get_or_insert((faces.sum(), faces.sum(face => @rule_for(face)?.score else 0)), 0) += 1
   }
 
-  for values in sequences(die.keys(), @count) {
+  for hand in sequences(die.keys(), @count) {
     var ways: i128 = 1
-    for value in values { ways *= die.get(value) else panic("it's a key") }
-    total = match @keep {
-      :keep_all => values.sum()
-      :highest(kept) => values.sorted().last_items(kept).sum()
-      :lowest(kept) => values.sorted().first_items(kept).sum()
+    for ending in hand { ways *= die.get(ending) else panic("it's a key") }
+    by_sum = hand.sorted_by(((sum, _)) => sum)
+    kept_dice = match @keep {
+      :keep_all => by_sum[..]
+      :highest(kept) => by_sum.last_items(kept)
+      :lowest(kept) => by_sum.first_items(kept)
     }
 
+    total = kept_dice.sum(((sum, score)) => if is_scored { score } else { sum })
     pool.get_or_insert(total, 0) += ways
   }
 
@@ -244,6 +274,7 @@ test "a spelling can reorder the rules, and use ranges, capitals and spaces" {
   first = SamplePool { count: 3, sides: 4, reroll: :once, marks, explosions: 2, keep: :lowest(2) }
   spelling = Spelling {
     order: 5,
+    count_places: [0, 0, 3],
     listing: :ranges,
     writes_one_die: false,
     leads_with_plus: true,
@@ -253,4 +284,9 @@ test "a spelling can reorder the rules, and use ranges, capitals and spaces" {
 
   expect Sample { first, second: none, subtracts: false, bonus: -7 }.text(spelling)
     == "+ 3D4 KL2 E2 RO1..2 ,4.. 4- 7"
+
+  scored = SamplePool { ..first, counted: [:cf, none, :cs, :cs] }
+  unspaced = Spelling { ..spelling, spaces: [false; 11] }
+  expect Sample { first: scored, second: none, subtracts: false, bonus: 0 }.text(unspaced)
+    == "+3D4CS3..4KL2E2CF1..1RO1..2,4..4+0"
 }

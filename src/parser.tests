@@ -109,11 +109,12 @@ fn reading(text: Str) -> Reading {
 }
 
 const keys: List<Text> = [
-  "0", "1", "2", "3", "d", "r", "o", "e", "k", "h", "l", "+", "-", ",", ".", " ", "x", "é",
+  "0", "1", "2", "3", "d", "r", "o", "e", "k", "h", "l", "c", "s", "f", "+", "-", ",", ".", " ",
+  "x", "é",
 ]
 
 test "every short ending is read as the second reader reads it, or marked at the same place" {
-  start = each("", "2d3", "d2rr1", "d3ro2..", "2d2kh1e1")
+  start = each("", "2d3", "d2rr1", "d3ro2..", "2d2kh1e1", "d3cs2", "d3cf2cd1..")
   for first in keys {
     for second in keys {
       for third in keys + [""] {

@@ -1,26 +1,40 @@
 // A second reader of the syntax in README.md, to check the parser against. It cuts the text into
 // tokens, and follows a table of what may come next.
-import ./expression { Die, End, Keep, Pool, Term }
+import ./expression { Die, End, Keep, Pool, Scoring, Term }
 import ./faces { FaceRange, Faces }
 
 // A mistake is given by its offset.
 pub type Reading = terms(List<Term>) | mistake(Int)
 
-type Kind = number | sign | dice | reroll | explode | keep | dots | comma | half_rule | other | end
+type Kind =
+  | number
+  | sign
+  | dice
+  | reroll
+  | explode
+  | keep
+  | score
+  | dots
+  | comma
+  | half_rule
+  | other
+  | end
+
 data Token { kind: Kind, text: Text, at: Int }
 
 fn Token.touches(self, next: Token) -> Bool { @at + @text.size == next.at }
 
 table kind_of(text: Str) -> Kind {
-  "+" or "-"   => :sign
-  "d"          => :dice
-  "ro" or "rr" => :reroll
-  "e"          => :explode
-  "kh" or "kl" => :keep
-  ".."         => :dots
-  ","          => :comma
-  "r" or "k"   => :half_rule
-  else         => :other
+  "+" or "-"           => :sign
+  "d"                  => :dice
+  "ro" or "rr"         => :reroll
+  "e"                  => :explode
+  "kh" or "kl"         => :keep
+  "cs" or "cd" or "cf" => :score
+  ".."                 => :dots
+  ","                  => :comma
+  "r" or "k" or "c"    => :half_rule
+  else                 => :other
 }
 
 fn tokens(text: Str) -> List<Token> {
@@ -60,7 +74,7 @@ table next_place(place: Place, kind: Kind) -> Place? {
   :start or :sign or :count          | :dice                   => :dice
   :dice                              | :number                 => :sides
   :count or :sides or :amount or :low or :high | :sign or :end => :sign
-  :sides or :amount or :low or :high | :reroll                 => :before_face
+  :sides or :amount or :low or :high | :reroll or :score       => :before_face
   :sides or :amount or :low or :high | :explode                => :explode
   :sides or :amount or :low or :high | :keep                   => :keep
   :explode or :keep                  | :number                 => :amount
@@ -71,25 +85,54 @@ table next_place(place: Place, kind: Kind) -> Place? {
   _                                  | _                       => none
 }
 
-// What has been read of one term. `rules` has each rule's name under its first letter.
+// A rule that takes faces, and those that it has so far.
+data FaceList { rule: Token, faces: List<FaceRange> = [] }
+
+fn FaceList.has(self, face: Int) -> Bool { @faces.any(range => range.low <= face <= range.high) }
+
+// A pool has at most one rule for each slot.
+fn Token.slot(self) -> Str {
+  if @text[0] == 'c' { @text } else { @text[..1] }
+}
+
+// What has been read of one term. `rules` has each rule's name under its slot.
 data Draft {
   is_subtracted: Bool = false,
   count: Int = 1,
   sides: Int = 0,
-  rules: Map<u8, Text> = Map(),
-  faces: List<FaceRange> = [],
+  rules: Map<Text, Text> = Map(),
+  lists: List<FaceList> = [],
   faces_at: Int = 0,
   explosions: Int = 0,
   kept: Int = 0,
 }
 
 fn Draft.rerolls_forever(self) -> Bool {
-  if @rules.get('r') != "rr" { return false }
+  list = @lists.last() else return false
+  if list.rule.text != "rr" { return false }
   for face in 1..=@sides {
-    if not @faces.any(range => range.low <= face <= range.high) { return false }
+    if not list.has(face) { return false }
   }
 
   true
+}
+
+// Returns where the latest rule starts, if it counts a face that another one does.
+fn Draft.recounts_at(self) -> Int? {
+  latest = try @lists.last()
+  for list in @lists[..@lists.size - 1] {
+    if list.rule.kind != :score or latest.rule.kind != :score { continue }
+    if list.faces.any(range => latest.has(range.low))
+        or latest.faces.any(range => list.has(range.low)) {
+      return latest.rule.at
+    }
+  }
+
+  none
+}
+
+fn Draft.faces(self, rule: Str) -> Faces {
+  Faces(@lists.filter(list => list.rule.text == rule).flat_map(list => list.faces))
 }
 
 fn Draft.term(self) -> Term {
@@ -98,19 +141,29 @@ fn Draft.term(self) -> Term {
   }
 
   var die = Die { sides: @sides, explosions: @explosions }
-  if @rules.get('r') == "ro" { die.reroll = :once(Faces(@faces)) }
-  if @rules.get('r') == "rr" { die.reroll = :repeatedly(Faces(@faces)) }
-  end: End = if @rules.get('k') == "kh" { :highest } else { :lowest }
+  if @rules.get("r") == "ro" { die.reroll = :once(@faces("ro")) }
+  if @rules.get("r") == "rr" { die.reroll = :repeatedly(@faces("rr")) }
+  end: End = if @rules.get("k") == "kh" { :highest } else { :lowest }
   keep: Keep? = if @kept > 0 { Keep { end, count: @kept } } else { none }
-  Term { is_subtracted: @is_subtracted, operand: :pool(Pool { count: @count, die, keep }) }
+  var pool = Pool { count: @count, die, keep }
+  if @lists.any(list => list.rule.kind == :score) {
+    pool.scoring = Scoring {
+      successes: @faces("cs"),
+      doubles: @faces("cd"),
+      failures: @faces("cf"),
+    }
+  }
+
+  Term { is_subtracted: @is_subtracted, operand: :pool(pool) }
 }
 
 pub fn read_expression(text: Str) -> Reading {
   all = tokens(text)
   var terms = List<Term>(), draft = Draft {}, place = Place.start
   for index, token in all {
-    continues_faces = token.kind == :comma or (token.kind == :dots and place == :low)
-    if place is :low | :high and not continues_faces and draft.rerolls_forever() {
+    ends_range = place == :high or (place == :low and token.kind != :dots)
+    if ends_range and draft.recounts_at() is some(at) { return :mistake(at) }
+    if ends_range and token.kind != :comma and draft.rerolls_forever() {
       return :mistake(draft.faces_at)
     }
 
@@ -119,11 +172,12 @@ pub fn read_expression(text: Str) -> Reading {
       if following.kind == :number and token.touches(following) { return :mistake(token.at) }
     }
 
-    is_rule = token.kind is :reroll | :explode | :keep | :half_rule
+    is_rule = token.kind is :reroll | :explode | :keep | :score | :half_rule
     if is_rule and next_place(place, :keep) is not none {
-      if draft.rules.has(token.text[0]) { return :mistake(token.at) }
+      if draft.rules.has(token.slot()) { return :mistake(token.at) }
       if token.kind == :half_rule { return :mistake(token.at + 1) }
-      draft.rules[token.text[0]] = token.text
+      draft.rules[token.slot()] = token.text
+      if token.kind is :reroll | :score { draft.lists.push(FaceList { rule: token }) }
     }
 
     next = next_place(place, token.kind) else return :mistake(token.at)
@@ -151,13 +205,15 @@ pub fn read_expression(text: Str) -> Reading {
       :amount if number > draft.count => return :mistake(token.at)
       :amount => draft.kept = number
       :low => {
-        if draft.faces.is_empty() { draft.faces_at = token.at }
-        draft.faces.push(FaceRange { low: number, high: number })
+        edit faces = draft.lists[draft.lists.size - 1].faces
+        if faces.is_empty() { draft.faces_at = token.at }
+        faces.push(FaceRange { low: number, high: number })
       }
       :high => {
-        range = draft.faces.pop() else panic("a range starts with its low face")
+        edit faces = draft.lists[draft.lists.size - 1].faces
+        range = faces.pop() else panic("a range starts with its low face")
         if number < range.low { return :mistake(all[index - 2].at) }
-        draft.faces.push(FaceRange { low: range.low, high: number })
+        faces.push(FaceRange { low: range.low, high: number })
       }
       :start | :explode | :keep | :before_face | :dots => {}
     }
