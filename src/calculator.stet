@@ -2,12 +2,13 @@
 part proofs/pool, proofs/terms
 
 import big { Integer, Nat }
+import ./comparison { Comparison }
 import ./die { tally_die }
 import ./expression { Die, End, Keep, Pool, Term }
 import ./keep { hands_making, indexes_of, keep_highest, keep_lowest, keep_scores }
 import ./meaning {
-  all_die_ways, all_ways, die_ways, inserted, pool_ways, ranked, signed, top_value, ways_to_finish,
-  ways_to_total,
+  all_die_ways, all_ways, die_ways, inserted, pool_ways, ranked, signed, top_value,
+  ways_to_be_higher, ways_to_be_lower, ways_to_lead, ways_to_finish, ways_to_total,
 }
 import ./odds { Odds, weighted_totals }
 import ./scores { Scores }
@@ -65,13 +66,44 @@ pub fn calculate(terms: [Term], limit: StateLimit) -> Odds {
     result.average.equals(weighted_totals(result.chances, all), all)
   }
 
+  Odds.of(tally_within(terms, limit))
+}
+
+// How the total of `first` compares with that of `second`.
+pub fn compare(first: [Term], second: [Term], limit: StateLimit) -> Comparison {
+  // One limit covers both sides, which need the states of the first minus the second.
+  spec needed = Needs.of(difference(first, second)).states().value()
+  claim fails == (needed > limit)
+  claim if fails TooLarge(refusal) {
+    refusal.limit == limit and refusal.needs.states().value() == needed
+  }
+
+  // A refusal comes before either side is counted.
+  claim if needed > limit { tally_terms never called }
+
+  // Each chance is its share of the ways for the dice of both sides to fall, and each of those ways
+  // is higher, equal or lower. So those three add up to one.
+  spec higher = ways_to_be_higher(first, second)
+  spec equal = ways_to_lead(first, second, 0)
+  spec lower = ways_to_be_lower(first, second)
+  claim if succeeds { result.shares(higher, equal, lower) }
+  claim if succeeds { higher + equal + lower == all_ways(first) * all_ways(second) }
+
+  Comparison.of(tally_within(difference(first, second), limit))
+}
+
+fn difference(first: [Term], second: [Term]) -> List<Term> {
+  first + second.map(term => Term { ..term, is_subtracted: not term.is_subtracted })
+}
+
+fn tally_within(terms: [Term], limit: StateLimit) -> Tally {
   needs = Needs.of(terms)
   if needs.states().compare(Integer.from_int(limit)) > 0 { fail TooLarge { needs, limit } }
 
   var meter = Meter {}
   tally = tally_terms(terms, edit meter)
   if needs.outcomes.to_int() != meter.outcomes { panic("the forecast of states was wrong") }
-  Odds.of(tally)
+  tally
 }
 
 pub fn TooLarge.explanation(self) -> Text {

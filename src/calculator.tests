@@ -78,3 +78,18 @@ test "the largest numbers are refused, even under the highest limit" {
   terms = parser.parse(pattern.replace("N", "{Int.max_value()}"))
   expect calculate(terms, highest_limit) fails TooLarge { .. }
 }
+
+test "every term of the second side is taken from the first" {
+  odds = compare(parser.parse("d2"), parser.parse("-d2 + 4 - 1"), 100)
+  expect "{odds.higher} {odds.equal} {odds.lower}" == "1/4 1/2 1/4"
+}
+
+test "one limit covers both sides, and the states that a refusal reports are enough" {
+  side = parser.parse("2d6")
+  _ = calculate(side, 59)
+  _ = compare(side, side, 228)
+  expect compare(side, side, each(59, 118, 227)) fails TooLarge {
+    needs: Needs { outcomes: Integer.from_int(228), bits: Integer.from_int(12) },
+    ..,
+  }
+}

@@ -155,3 +155,34 @@ pub spec fn all_ways(terms: [Term]) -> Int {
     earlier
   }
 }
+
+// The ways for `first` to come to `lead` more than `second`. However `second` falls, `first` has to
+// total that much and the lead.
+pub spec fn ways_to_lead(first: [Term], second: [Term], lead: Int) -> Int {
+  last = second.last() else return ways_to_total(first, lead)
+  earlier = second[..second.size - 1]
+  match last.operand {
+    :number(number) => ways_to_lead(first, earlier, lead + signed(last, number))
+    :pool(pool) => range_list(-pool_bound(pool), pool_bound(pool) + 1).sum(value => {
+      pool_ways(pool, value) * ways_to_lead(first, earlier, lead + signed(last, value))
+    })
+  }
+}
+
+// No total of the terms is further than this from zero.
+pub spec fn total_bound(terms: [Term]) -> Int {
+  terms.sum(term => match term.operand {
+    :number(number) => max(number, -number)
+    :pool(pool) => pool_bound(pool)
+  })
+}
+
+pub spec fn ways_to_be_higher(first: [Term], second: [Term]) -> Int {
+  range_list(1, total_bound(first) + total_bound(second) + 1)
+    .sum(lead => ways_to_lead(first, second, lead))
+}
+
+pub spec fn ways_to_be_lower(first: [Term], second: [Term]) -> Int {
+  range_list(-total_bound(first) - total_bound(second), 0)
+    .sum(lead => ways_to_lead(first, second, lead))
+}
