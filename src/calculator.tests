@@ -22,7 +22,7 @@ test "larger pools meet their forecast, and their probabilities add up to one" (
   rules: Rules,
 ) {
   keep = each("", "kh{min(kept, count)}", "kl{min(kept, count)}")
-  terms = parser.parse("d4 - {count}d{sides + 1}{rules.text}{keep} + 3")
+  terms = parser.parse("d4 - {count}d{sides + 1}{rules.text}{keep} + 3").terms
   needs = Needs.of(terms)
   limit = needs.states().to_int() else panic("these pools are small")
   bits = needs.bits.to_int() else panic("these pools are small")
@@ -43,20 +43,24 @@ test "larger pools meet their forecast, and their probabilities add up to one" (
 const numbers: List<Text> = ["0", "1", "2", "3", "6", "40", "9223372036854775807", ""]
 
 const symbols: List<Text> = [
-  "d", "+", "-", "ro", "rr", ",", "..", "e", "kh", "kl", "cs", "cd", "cf", " ", "é",
+  "d", "+", "-", "ro", "rr", ",", "..", "e", "kh", "kl", "cs", "cd", "cf", "vs", " ", "é",
 ]
 
 test "any jumble of symbols is answered or refused" (start: u8, pieces: List<(u8, u8)>) {
   var text = "{numbers[start % numbers.size]}d6"
   for (symbol, number) in pieces.first_items(6) {
     text += symbols[symbol % symbols.size] + numbers[number % numbers.size]
-    terms = parser.parse(text) catch mistake {
+    question = parser.parse(text) catch mistake {
       // The mark under a mistake relies on this.
       expect text.bytes[..mistake.offset].is_ascii()
       continue
     }
 
-    odds = calculate(terms, 20_000) catch TooLarge(_) { continue }
+    if question.against is some(against) {
+      _ = compare(question.terms, against, 20_000) catch TooLarge(_) { continue }
+    }
+
+    odds = calculate(question.terms, 20_000) catch TooLarge(_) { continue }
     expect not odds.chances.is_empty()
   }
 }
@@ -75,17 +79,17 @@ test "the largest numbers are refused, even under the highest limit" {
     "d6eNcd6",
     "NdNeNkhNcfN",
   )
-  terms = parser.parse(pattern.replace("N", "{Int.max_value()}"))
+  terms = parser.parse(pattern.replace("N", "{Int.max_value()}")).terms
   expect calculate(terms, highest_limit) fails TooLarge { .. }
 }
 
 test "every term of the second side is taken from the first" {
-  odds = compare(parser.parse("d2"), parser.parse("-d2 + 4 - 1"), 100)
+  odds = compare(parser.parse("d2").terms, parser.parse("-d2 + 4 - 1").terms, 100)
   expect "{odds.higher} {odds.equal} {odds.lower}" == "1/4 1/2 1/4"
 }
 
 test "one limit covers both sides, and the states that a refusal reports are enough" {
-  side = parser.parse("2d6")
+  side = parser.parse("2d6").terms
   _ = calculate(side, 59)
   _ = compare(side, side, 228)
   expect compare(side, side, each(59, 118, 227)) fails TooLarge {

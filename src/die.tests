@@ -2,7 +2,7 @@ import ./helpers { tally_of }
 import ./parser
 
 fn tally_for(text: Str) -> Tally {
-  :pool(pool) = parser.parse(text)[0].operand else panic("expected a die")
+  :pool(pool) = parser.parse(text).terms[0].operand else panic("expected a die")
   tally_die(pool.die)
 }
 

@@ -35,3 +35,6 @@ pub data Pool { count: Positive, die: Die, keep: Keep? = none, scoring: Scoring?
 
 pub type Operand = number(Int) | pool(Pool)
 pub data Term { is_subtracted: Bool, operand: Operand }
+
+// Asks for the totals of `terms`, or with "vs", how they compare with those of `against`.
+pub data Question { terms: List<Term>, against: List<Term>? = none }

@@ -3,6 +3,7 @@ import cli
 import io
 import scan
 import ./calculator
+import ./expression { Question }
 import ./parser
 
 const exit_too_large: u8 = 1
@@ -44,19 +45,28 @@ fn report_error(exit_code: u8, message: Str) -> u8 {
   exit_code
 }
 
+fn print_answer(question: Question, limit: calculator.StateLimit) {
+  if question.against is some(against) {
+    comparison = calculator.compare(question.terms, against, limit)
+    io.with_stdout(print => comparison.write(print))
+  } else {
+    odds = calculator.calculate(question.terms, limit)
+    io.with_stdout(print => odds.write(print))
+  }
+}
+
 fn main() -> u8 {
   options = cli.read<Options>("dice") catch e { return cli.report(e) }
   expression = options.expression()
-  terms = parser.parse(expression) catch e {
+  question = parser.parse(expression) catch e {
     return report_error(exit_bad_expression, describe_mistake(expression, e))
   }
 
-  odds = calculator.calculate(terms, options.max_states) catch e {
-    return report_error(exit_too_large, e.explanation())
-  }
-
-  io.with_stdout(print => odds.write(print)) catch e {
-    return report_error(exit_lost_output, "the output is incomplete: {e}")
+  print_answer(question, options.max_states) catch e {
+    return match e {
+      calculator.TooLarge(refusal) => report_error(exit_too_large, refusal.explanation())
+      io.Error(reason) => report_error(exit_lost_output, "the output is incomplete: {reason}")
+    }
   }
 
   0

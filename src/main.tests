@@ -317,3 +317,59 @@ test "a face in two counting rules is refused" with scenarios {
       == refusal("face 10 is already counted by an earlier rule", "5d10cs7..10", "cd10")
   })
 }
+
+test "vs prints how the first side compares with the second" with scenarios {
+  check = """
+    outcome   probability
+    higher    1/2
+    equal     1/20
+    lower     9/20
+    at least  11/20
+    at most   1/2
+
+    """
+
+  ability = """
+    outcome   probability
+    higher    323449/1679616
+    equal     232211/1679616
+    lower     3469/5184
+    at least  1715/5184
+    at most   1356167/1679616
+
+    """
+
+  never_lower = """
+    outcome   probability
+    higher    23/27
+    equal     4/27
+    lower     0
+    at least  1
+    at most   4/27
+
+    """
+
+  with_tool(() => {
+    expect run_command("d20+5 vs 15") == CommandResult { stdout: check }
+    expect run_command("4d6ro1kh3 vs 15") == CommandResult { stdout: ability }
+    expect run_command("3d6cs5,6+2VS-d2+3") == CommandResult { stdout: never_lower }
+    expect run_command("-15 vs -d20 -5") == CommandResult { stdout: check }
+  })
+}
+
+test "a slip on the second side is marked in the whole line" with scenarios {
+  message = `a range of faces is written with "..", and to subtract, put a space before the dash`
+  with_tool(() => {
+    expect run_command("d6 vs 8d10cs8-10") == refusal(message, "d6 vs 8d10cs8", "-10")
+  })
+}
+
+test "a comparison that's too large is refused, with a limit that's enough" with scenarios {
+  with_tool(() => {
+    outcome = run_command("400d6 vs 1000000d10cs8..10")
+    expect outcome.exit_code == 1 and outcome.stdout == "" and outcome.stderr.contains("states")
+
+    expect run_command("2d6 vs 2d6 --max-states 227").stderr.contains("pass --max-states 228.")
+    expect run_command("2d6 vs 2d6 --max-states 228").exit_code == 0
+  })
+}

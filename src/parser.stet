@@ -1,5 +1,6 @@
 // Reads a dice expression. Letters may be in either case, and spaces may go between the parts.
 //
+//     question   = expression ["vs" expression]
 //     expression = ["+" | "-"] term {("+" | "-") term}
 //     term       = number | [number] "d" number {rule}
 //     rule       = ("ro" | "rr" | "cs" | "cd" | "cf") faces | "e" number | ("kh" | "kl") number
@@ -9,15 +10,26 @@
 // Two likely slips are refused: a dash directly between a face and a digit, as in "2d6ro1-2", which
 // may be meant as a range, and a space before the "d" of "5 d6", where a sign may be missing.
 import scan { Scanner }
-import ./expression { Die, End, Keep, Operand, Pool, Positive, Reroll, Scoring, Term }
+import ./expression { Die, End, Keep, Operand, Pool, Positive, Question, Reroll, Scoring, Term }
 import ./faces { FaceRange, Faces }
 
 const digits = ascii_set("0123456789")
 
 // Fails with a `scan.ParseError` at the first mistake.
-pub fn parse(text: Str) -> List<Term> {
+pub fn parse(text: Str) -> Question {
   lowered = text.lower_ascii()
-  var input = scan.new(lowered), terms = List<Term>()
+  var input = scan.new(lowered)
+  terms = parse_expression(edit input, "+, - or vs")
+  if not input.eat("vs") { return Question { terms } }
+
+  against = parse_expression(edit input, "+ or -")
+  if not input.is_at_end() { fail input.error("there can be only one vs") }
+  Question { terms, against }
+}
+
+// Reads up to a "vs" or the end of the text. `joiners` says what may follow a term.
+fn parse_expression(edit input: Scanner, joiners: Str) -> List<Term> {
+  var terms = List<Term>()
   loop {
     is_subtracted = input.eat_token("-")
     has_sign = is_subtracted or input.eat_token("+")
@@ -28,11 +40,11 @@ pub fn parse(text: Str) -> List<Term> {
         ""
       }
 
-      fail input.error("expected {rules}+ or -")
+      fail input.error("expected {rules}{joiners}")
     }
 
     terms.push(Term { is_subtracted, operand: parse_operand(edit input) })
-    if input.skip_to_token() is none { return terms }
+    if input.skip_to_token() is none or input.rest.starts_with("vs") { return terms }
   }
 }
 

@@ -8,7 +8,7 @@ fn mistake(text: Str) -> Text {
 }
 
 test "dice and numbers are added and subtracted" {
-  expect parse("-d4+2d6-3") == [
+  expect parse("-d4+2d6-3").terms == [
     Term { is_subtracted: true, operand: :pool(Pool { count: 1, die: Die { sides: 4 } }) },
     Term { is_subtracted: false, operand: :pool(Pool { count: 2, die: Die { sides: 6 } }) },
     Term { is_subtracted: true, operand: :number(3) },
@@ -24,8 +24,8 @@ test "a mistake is reported where it is" {
   expect mistake("2d") == "2: expected the number of sides"
   expect mistake("2d 0") == "3: the number of sides can't be 0"
   expect mistake("1 + 0d6") == "4: the number of dice can't be 0"
-  expect mistake("2d1 0") == "4: expected a rule (ro, rr, e, kh, kl, cs, cd or cf), + or -"
-  expect mistake("1.5") == "1: expected + or -"
+  expect mistake("2d1 0") == "4: expected a rule (ro, rr, e, kh, kl, cs, cd or cf), +, - or vs"
+  expect mistake("1.5") == "1: expected +, - or vs"
   expect mistake("d9223372036854775808") == "1: a number can't be above 9223372036854775807"
 }
 
@@ -57,7 +57,7 @@ test "a misplaced dash or space is reported only if it's the first mistake" {
   expect mistake("d6ro7-2") == "4: a d6 has no face 7"
   expect mistake("d6ro3..2-1") == "4: a range of faces has to go from low to high"
   expect mistake("d6rr1..6-2") == "4: rerolling every face would never end"
-  expect mistake("2d6kh1 d6") == "7: expected a rule (ro, rr, e, kh, kl, cs, cd or cf), + or -"
+  expect mistake("2d6kh1 d6") == "7: expected a rule (ro, rr, e, kh, kl, cs, cd or cf), +, - or vs"
   expect mistake(each("2 d0", "2 d6ro1-2")).starts_with("2: remove the space")
   expect mistake(each("d6ro1-0d6", "d6ro1-2 d6")).starts_with("5: a range of faces is written")
 }
@@ -104,17 +104,35 @@ test "the order that rules are written in makes no difference" {
   expect parse("4d6{rules}") == parse("4d6ro1e2kh3")
 }
 
+test "vs goes between two whole expressions" {
+  expect parse("d6").against is none
+  expect parse(each("d6ro1+2 vs -d4", "D6RO1+2VS-D4"))
+    == Question { terms: parse("d6ro1+2").terms, against: parse("-d4").terms }
+  expect parse("5vsd6") == Question { terms: parse("5").terms, against: parse("d6").terms }
+}
+
+test "a mistake on either side of vs is marked in the whole line" {
+  expect mistake("vs 3") == "0: expected dice such as 2d6, or a number"
+  expect mistake(each("d6 vs", "d6 vsvs 3")) == "5: expected dice such as 2d6, or a number"
+  expect mistake("d6 + vs 3") == "5: expected dice such as 2d6, or a number"
+  expect mistake(each("1 vs 2 vs 3", "1 vs 2 vs")) == "7: there can be only one vs"
+  expect mistake("1 v s 2") == "2: expected +, - or vs"
+  expect mistake("1 vs 2 3") == "7: expected + or -"
+  expect mistake("d6 vs 5 d6").starts_with("8: remove the space")
+  expect mistake("d0 vs d0 vs") == "1: the number of sides can't be 0"
+}
+
 fn reading(text: Str) -> Reading {
-  :terms(parse(text) catch e { return :mistake(e.offset) })
+  :question(parse(text) catch e { return :mistake(e.offset) })
 }
 
 const keys: List<Text> = [
-  "0", "1", "2", "3", "d", "r", "o", "e", "k", "h", "l", "c", "s", "f", "+", "-", ",", ".", " ",
-  "x", "é",
+  "0", "1", "2", "3", "d", "r", "o", "e", "k", "h", "l", "c", "s", "f", "v", "+", "-", ",", ".",
+  " ", "x", "é",
 ]
 
 test "every short ending is read as the second reader reads it, or marked at the same place" {
-  start = each("", "2d3", "d2rr1", "d3ro2..", "2d2kh1e1", "d3cs2", "d3cf2cd1..")
+  start = each("", "2d3", "d2rr1", "d3ro2..", "2d2kh1e1", "d3cs2", "1vs", "d2 vs d2", "d3cf2cd1..")
   for first in keys {
     for second in keys {
       for third in keys + [""] {
@@ -131,7 +149,7 @@ test "so is an expression with a key left out, added, replaced or swapped anywhe
   key: u8,
 ) {
   text = sample.text(spelling)
-  expect reading(text) is :terms(_) and reading(text) == read_expression(text)
+  expect reading(text) is :question(_) and reading(text) == read_expression(text)
 
   wrong = keys[key % keys.size]
   for at in 0..text.size {

@@ -1,10 +1,10 @@
 // A second reader of the syntax in README.md, to check the parser against. It cuts the text into
 // tokens, and follows a table of what may come next.
-import ./expression { Die, End, Keep, Pool, Scoring, Term }
+import ./expression { Die, End, Keep, Pool, Question, Scoring, Term }
 import ./faces { FaceRange, Faces }
 
 // A mistake is given by its offset.
-pub type Reading = terms(List<Term>) | mistake(Int)
+pub type Reading = question(Question) | mistake(Int)
 
 type Kind =
   | number
@@ -14,6 +14,7 @@ type Kind =
   | explode
   | keep
   | score
+  | versus
   | dots
   | comma
   | half_rule
@@ -31,6 +32,7 @@ table kind_of(text: Str) -> Kind {
   "e"                  => :explode
   "kh" or "kl"         => :keep
   "cs" or "cd" or "cf" => :score
+  "vs"                 => :versus
   ".."                 => :dots
   ","                  => :comma
   "r" or "k" or "c"    => :half_rule
@@ -74,6 +76,7 @@ table next_place(place: Place, kind: Kind) -> Place? {
   :start or :sign or :count          | :dice                   => :dice
   :dice                              | :number                 => :sides
   :count or :sides or :amount or :low or :high | :sign or :end => :sign
+  :count or :sides or :amount or :low or :high | :versus       => :start
   :sides or :amount or :low or :high | :reroll or :score       => :before_face
   :sides or :amount or :low or :high | :explode                => :explode
   :sides or :amount or :low or :high | :keep                   => :keep
@@ -159,7 +162,7 @@ fn Draft.term(self) -> Term {
 
 pub fn read_expression(text: Str) -> Reading {
   all = tokens(text)
-  var terms = List<Term>(), draft = Draft {}, place = Place.start
+  var terms = List<Term>(), draft = Draft {}, place = Place.start, first_side: List<Term>? = none
   for index, token in all {
     ends_range = place == :high or (place == :low and token.kind != :dots)
     if ends_range and draft.recounts_at() is some(at) { return :mistake(at) }
@@ -191,6 +194,11 @@ pub fn read_expression(text: Str) -> Reading {
     if next is :low | :high and number > draft.sides { return :mistake(token.at) }
 
     match next {
+      :start if first_side is not none => return :mistake(token.at)
+      :start => {
+        first_side = replace(edit terms, []) + [draft.term()]
+        draft = Draft {}
+      }
       :sign => {
         if place != :start { terms.push(draft.term()) }
         draft = Draft { is_subtracted: token.text == "-" }
@@ -215,11 +223,17 @@ pub fn read_expression(text: Str) -> Reading {
         if number < range.low { return :mistake(all[index - 2].at) }
         faces.push(FaceRange { low: range.low, high: number })
       }
-      :start | :explode | :keep | :before_face | :dots => {}
+      :explode | :keep | :before_face | :dots => {}
     }
 
     place = next
   }
 
-  :terms(terms)
+  :question(
+    if first_side is some(first) {
+      Question { terms: first, against: terms }
+    } else {
+      Question { terms }
+    }
+  )
 }

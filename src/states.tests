@@ -1,7 +1,7 @@
 import ./parser
 
-fn states(text: Str) -> Text { "{Needs.of(parser.parse(text)).states()}" }
-fn bits(text: Str) -> Int? { Needs.of(parser.parse(text)).bits.to_int() }
+fn states(text: Str) -> Text { "{Needs.of(parser.parse(text).terms).states()}" }
+fn bits(text: Str) -> Int? { Needs.of(parser.parse(text).terms).bits.to_int() }
 
 test "small expressions need the states that can be counted by hand" {
   expect states("5") == "1"
