@@ -1,6 +1,6 @@
 // These tests run the real main on a simulated machine.
 import server/scenarios { CommandResult, run_command, start_command }
-import ./model { Sample, Spelling }
+import ./model { Contest, Sample, Spelling }
 
 fn with_tool(scene: fn()) { scenarios.run(main, autostart: false, scene) }
 
@@ -354,6 +354,35 @@ test "vs prints how the first side compares with the second" with scenarios {
     expect run_command("4d6ro1kh3 vs 15") == CommandResult { stdout: ability }
     expect run_command("3d6cs5,6+2VS-d2+3") == CommandResult { stdout: never_lower }
     expect run_command("-15 vs -d20 -5") == CommandResult { stdout: check }
+  })
+}
+
+test "however it's written, a comparison matches a model that plays out every roll" (
+  contest: Contest,
+  spelling: Spelling,
+) with scenarios {
+  with_tool(() => {
+    expect run_command(contest.text(spelling)) == CommandResult { stdout: contest.report() }
+  })
+}
+
+test "a slip anywhere on either side of vs is marked in the whole line" (
+  sample: Sample,
+  spelling: Spelling,
+) with scenarios {
+  dash = `a range of faces is written with "..", and to subtract, put a space before the dash`
+  space = "remove the space to roll that many dice, or put + or - between the two"
+  (start, end) = each(("d6 vs", ""), ("", " vs 0d6"))
+  with_tool(() => {
+    for (before, after) in sample.cuts_after_faces(spelling) {
+      rest = "-2{after}{end}"
+      expect run_command(start + before + rest) == refusal(dash, start + before, rest)
+    }
+
+    for (before, after) in sample.cuts_after_counts(spelling) {
+      expect run_command("{start}{before} {after}{end}")
+        == refusal(space, "{start}{before} ", after + end)
+    }
   })
 }
 

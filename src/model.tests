@@ -269,6 +269,53 @@ pub fn Sample.report(self) -> Text {
   report + "\n"
 }
 
+type Small = Int where -6 <= it <= 6
+
+// A sample against a small number or one pool, which may be on either side of the "vs".
+pub data Contest { sample: Sample, number: Small, pool: SamplePool?, subtracts: Bool, leads: Bool }
+
+// The sample's bonus is made small too, or one side would nearly always be sure to win.
+fn Contest.close_sample(self) -> Sample { Sample { ..@sample, bonus: @sample.bonus % 4 } }
+
+pub fn Contest.text(self, spelling: Spelling) -> Text {
+  var other: List<Text> = if @number < 0 { ["-", "{-@number}"] } else { ["{@number}"] }
+  if @pool is some(pool) {
+    other += [if @subtracts { "-" } else { "+" }] + pool.parts(spelling)
+  }
+
+  sample = @close_sample().parts(spelling)
+  spelling.write(if @leads { sample + ["vs"] + other } else { other + ["vs"] + sample }).join("")
+}
+
+// All that the command should print. It compares each total of one side with each of the other.
+pub fn Contest.report(self) -> Text {
+  rolls = if @pool is some(pool) { pool.outcomes() } else { Outcomes.of_pairs([(0, 1)]) }
+  var ways: [i128; 5] = [0; 5], all: i128 = 0
+  for total, total_ways in @close_sample().outcomes() {
+    for roll, roll_ways in rolls {
+      other = if @subtracts { @number - roll } else { @number + roll }
+      (first, second) = if @leads { (total, other) } else { (other, total) }
+      all += total_ways * roll_ways
+      for row, holds in [
+        first > second,
+        first == second,
+        first < second,
+        first >= second,
+        first <= second,
+      ] {
+        if holds { ways[row] += total_ways * roll_ways }
+      }
+    }
+  }
+
+  var report = "outcome   probability\n"
+  for row, name in ["higher", "equal", "lower", "at least", "at most"] {
+    report += "{name.pad_end(10)}{fraction_text(ways[row], all)}\n"
+  }
+
+  report
+}
+
 test "a spelling can reorder the rules, and use ranges, capitals and spaces" {
   marks = [true, true, false, true]
   first = SamplePool { count: 3, sides: 4, reroll: :once, marks, explosions: 2, keep: :lowest(2) }
