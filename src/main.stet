@@ -11,6 +11,21 @@ const exit_bad_expression: u8 = 2
 const exit_lost_output: u8 = 3
 
 // Prints the exact probability of each total of a dice expression, such as 2d6+3, and the average.
+//
+// Rules follow a pool. However they're written, they apply in this order:
+// ro  2d6ro1,2        reroll those faces once
+// rr  d20rr1..4       reroll those faces until another comes up
+// e   3d6e2           explode: on the top face, roll again and add, at most that many times
+// kh  4d6kh3          keep that many of the highest dice
+// kl  2d20kl1         keep that many of the lowest dice
+// cs  8d10cs8..10     count successes: each roll of those faces scores 1
+// cd  8d10cs8,9cd10   each roll of those faces scores 2
+// cf  8d10cs8..10cf1  each roll of those faces scores -1
+//
+// Between two expressions:
+// vs  d20+5 vs 15     print the chances that the first is higher, equal or lower
+//
+// Options:
 data Options {
   words: Words,
   max_states: calculator.StateLimit = 5_000_000,  // refuse an expression that needs more states
