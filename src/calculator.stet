@@ -5,13 +5,14 @@ import big { Integer, Nat }
 import ./comparison { Comparison }
 import ./die { tally_die }
 import ./expression { Die, End, Keep, Pool, Term }
-import ./keep { hands_making, indexes_of, keep_highest, keep_lowest, keep_scores }
+import ./keep { best_first, hands_making, indexes_of, keep_highest, keep_lowest, keep_scores }
 import ./meaning {
-  all_die_ways, all_ways, die_ways, inserted, pool_ways, ranked, signed, top_value,
-  ways_to_be_higher, ways_to_be_lower, ways_to_lead, ways_to_finish, ways_to_total,
+  all_die_ways, all_ways, die_ways, inserted, pool_bound, pool_ways, total_of, total_bound, worth,
+  ranked, signed, top_value, ways_to_be_higher, ways_to_be_lower, ways_to_lead, ways_to_finish,
+  ways_to_total,
 }
 import ./odds { Odds, weighted_totals }
-import ./scores { Scores }
+import ./scores { Scores, is_grouped, points_at, ways_for_points }
 import ./states { Needs, die_spread, outcomes_in, outcomes_in_pool, sum_totals }
 import ./tally { Meter, Tally, no_pairs_outside, pairs_making, picks_making, sum_of, ways_at }
 import ./whole { Whole }
@@ -169,25 +170,55 @@ fn tally_pool(pool: Pool, edit meter: Meter) -> Tally {
 
   die = tally_die(pool.die)
   meter.outcomes += die.ways.size
-  sum = if pool.scoring is some(scoring) {
-    scores = Scores.of(pool.die, scoring)
-    match pool.keep {
-      none => scores.tally(die).repeated(pool.count, edit meter)
-      some(keep) => keep_scores(die, scores, pool.count, keep, edit meter)
-    }
+  if pool.scoring is some(scoring) {
+    tally_score(pool, die, Scores.of(pool.die, scoring), edit meter)
   } else {
-    match pool.keep {
-      none => die.repeated(pool.count, edit meter)
-      some(Keep { end: :highest, count }) => keep_highest(die, pool.count, count, edit meter)
-      some(Keep { end: :lowest, count }) => keep_lowest(die, pool.count, count, edit meter)
-    }
+    tally_sum(pool, die, edit meter)
+  }
+}
+
+fn tally_sum(pool: Pool, die: Tally, edit meter: Meter) -> Tally {
+  proved require pool.scoring is none, die.lowest.value() == 1, lists_die(die.ways, pool)
+  claim counts_pool(result, pool)
+
+  sum = match pool.keep {
+    none => die.repeated(pool.count, edit meter)
+    some(Keep { end: :highest, count }) => keep_highest(die, pool.count, count, edit meter)
+    some(Keep { end: :lowest, count }) => keep_lowest(die, pool.count, count, edit meter)
   }
 
   prove every total: Whole {
     sum.ways_to_roll(total.value) == pool_ways(pool, total.value)
   } by {
-    counted_as_meant(sum, pool, die.ways, total.value)
+    summed_as_meant(sum, pool, die.ways, total.value)
   }
 
   sum
+}
+
+fn tally_score(pool: Pool, die: Tally, scores: Scores, edit meter: Meter) -> Tally {
+  proved require lists_die(die.ways, pool), lists_scores(scores, pool)
+  proved require -die.ways.size <= scores.lowest, scores.lowest + scores.spread <= 2 * die.ways.size
+  claim counts_pool(result, pool)
+
+  if pool.keep is some(keep) {
+    kept = keep_scores(die, scores, pool.count, keep, edit meter)
+    prove every total: Whole {
+      kept.ways_to_roll(total.value) == pool_ways(pool, total.value)
+    } by {
+      kept_scores_as_meant(kept, pool, keep, die.ways, scores, total.value)
+    }
+
+    return kept
+  }
+
+  one = scores.tally(die)
+  all = one.repeated(pool.count, edit meter)
+  prove every total: Whole {
+    all.ways_to_roll(total.value) == pool_ways(pool, total.value)
+  } by {
+    scored_as_meant(all, pool, die.ways, scores, one.ways, total.value)
+  }
+
+  all
 }

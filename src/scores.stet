@@ -1,7 +1,9 @@
 // Works out what each of a die's values scores, for a pool that counts successes.
+part proofs/scores
+
 import big { Integer, Nat }
 import ./expression { Die, Positive, Scoring }
-import ./meaning { die_score, face_score, top_value }
+import ./meaning { die_score, face_score, faces_of, top_value, ways_to_explode }
 import ./tally { Tally, sum_of, ways_at }
 
 // The die's value `i + 1` scores `lowest + points[i]`.
@@ -47,6 +49,7 @@ pub fn spread_of(die: Die, scoring: Scoring) -> Integer {
 
 pub fn Scores.of(die: Die, scoring: Scoring) -> Scores {
   claim result.spread == score_spread(die, scoring) and result.points.size == top_value(die)
+  claim -top_value(die) <= result.lowest and result.lowest + result.spread <= 2 * top_value(die)
   claim every at, each in result.points {
     result.lowest + each == die_score(scoring, die.sides, at + 1)
   }
@@ -55,7 +58,14 @@ pub fn Scores.of(die: Die, scoring: Scoring) -> Scores {
   lowest = worst_roll(scoring) + die.explosions * min(top, 0)
   var points = List<Int>()
   for explosions in 0..die.explosions + 1 {
+    invariant points.size == explosions * die.sides
+    invariant every at, each in points { lowest + each == die_score(scoring, die.sides, at + 1) }
+
     for index in 0..die.sides {
+      invariant points.size == explosions * die.sides + index
+      invariant every at, each in points { lowest + each == die_score(scoring, die.sides, at + 1) }
+
+      proof score_after_explosions(scoring, die.sides, explosions, index + 1)
       points.push(explosions * top + score_face(scoring, index + 1) - lowest)
     }
   }
@@ -64,13 +74,36 @@ pub fn Scores.of(die: Die, scoring: Scoring) -> Scores {
   Scores { lowest, spread, points }
 }
 
+// The ways for a die to show an index below `last` that has `wanted` points.
+pub spec fn ways_for_points(ways: [Nat], points: [Int], last: Int, wanted: Int) -> Int {
+  range_list(0, last).sum(at => if points_at(points, at) == wanted { ways_at(ways, at) } else { 0 })
+}
+
+// Whether `grouped` has the ways for each number of points, and leaves none out.
+pub spec fn is_grouped(grouped: [Nat], ways: [Nat], points: [Int]) -> Bool {
+  points.size == ways.size
+    and (every each in points { 0 <= each < grouped.size })
+    and every at in 0..grouped.size {
+      ways_at(grouped, at) == ways_for_points(ways, points, ways.size, at)
+    }
+}
+
 // Turns the ways for the die to end on each value into the ways for it to get each score.
 pub fn Scores.tally(self, die: Tally) -> Tally {
   require die.ways.size == @points.size
   claim result.lowest.value() == @lowest and result.ways.size == @spread + 1
+  claim is_grouped(result.ways, die.ways, @points)
   claim sum_of(result.ways) == sum_of(die.ways)
 
   var ways = List.filled(@spread + 1, Nat.zero())
-  for at, points in @points { ways[points] = ways[points].add(die.ways[at]) }
+  for at, points in @points {
+    invariant ways.size == @spread + 1 and sum_of(ways) == sum_of(die.ways[..at])
+    invariant every each in 0..ways.size {
+      ways_at(ways, each) == ways_for_points(die.ways, @points, at, each)
+    }
+
+    ways[points] = ways[points].add(die.ways[at])
+  }
+
   Tally { lowest: Integer.from_int(@lowest), ways }
 }

@@ -8,8 +8,8 @@ spec fn counts_terms(sum: Tally, terms: [Term]) -> Bool {
 }
 
 spec fn counts_pool(tally: Tally, pool: Pool) -> Bool {
-  tally.lowest.value() >= 0
-    and tally.lowest.value() + tally.ways.size <= pool.count * top_value(pool.die) + 1
+  tally.lowest.value() >= -pool_bound(pool)
+    and tally.lowest.value() + tally.ways.size <= pool_bound(pool) + 1
     and every total: Whole {
       tally.ways_to_roll(total.value) == pool_ways(pool, total.value)
     }
@@ -25,7 +25,7 @@ spec fn counts_operand(tally: Tally, term: Term) -> Bool {
 
 // The part of `ways_to_total` in which the last term, a pool, comes to less than `end`.
 spec fn ways_with_pool_below(earlier: [Term], last: Term, pool: Pool, end: Int, total: Int) -> Int {
-  range_list(0, end)
+  range_list(-pool_bound(pool), end)
     .sum(value => pool_ways(pool, value) * ways_to_total(earlier, total - signed(last, value)))
 }
 
@@ -38,14 +38,17 @@ proof fn adding_a_pool(
   end: Int,
   total: Int,
 ) {
-  require counts_terms(sum, earlier), counts_pool(tally, pool), not last.is_subtracted, end >= 0
-  decreases end
+  require counts_terms(sum, earlier),
+    counts_pool(tally, pool),
+    not last.is_subtracted,
+    end >= -pool_bound(pool)
+  decreases end + pool_bound(pool)
 
   spec done = max(min(end - tally.lowest.value(), tally.ways.size), 0)
   claim ways_with_pool_below(earlier, last, pool, end, total)
     == pairs_making(sum.ways, tally.ways[..done], total - sum.lowest.value() - tally.lowest.value())
 
-  if end == 0 { return }
+  if end == -pool_bound(pool) { return }
   adding_a_pool(sum, earlier, tally, last, pool, end - 1, total)
   value = Whole { value: end - 1 }
   rest = Whole { value: total - value.value }
@@ -63,8 +66,11 @@ proof fn subtracting_a_pool(
   end: Int,
   total: Int,
 ) {
-  require counts_terms(sum, earlier), counts_pool(tally, pool), last.is_subtracted, end >= 0
-  decreases end
+  require counts_terms(sum, earlier),
+    counts_pool(tally, pool),
+    last.is_subtracted,
+    end >= -pool_bound(pool)
+  decreases end + pool_bound(pool)
 
   spec highest = tally.lowest.value() + tally.ways.size - 1
   spec left = max(min(highest + 1 - end, tally.ways.size), 0)
@@ -73,7 +79,7 @@ proof fn subtracting_a_pool(
     == pairs_making(sum.ways, tally.ways.reversed(), at)
       - pairs_making(sum.ways, tally.ways.reversed()[..left], at)
 
-  if end == 0 { return }
+  if end == -pool_bound(pool) { return }
   subtracting_a_pool(sum, earlier, tally, last, pool, end - 1, total)
   value = Whole { value: end - 1 }
   rest = Whole { value: total + value.value }
@@ -96,7 +102,7 @@ proof fn adding_a_term(sum: Tally, earlier: [Term], tally: Tally, last: Term, to
   claim ways_to_total(earlier + [last], total) == ways_with_term(sum, tally, last, total)
 
   :pool(pool) = last.operand else return
-  end = pool.count * top_value(pool.die) + 1
+  end = pool_bound(pool) + 1
   if last.is_subtracted {
     subtracting_a_pool(sum, earlier, tally, last, pool, end, total)
   } else {
