@@ -1,8 +1,8 @@
 // Works out the odds of a whole expression, or refuses one that needs too many states.
-part proofs/pool, proofs/terms
+part proofs/comparison, proofs/pool, proofs/terms
 
 import big { Integer, Nat }
-import ./comparison { Comparison }
+import ./comparison { Comparison, totals_below }
 import ./die { tally_die }
 import ./expression { Die, End, Keep, Pool, Term }
 import ./keep { best_first, hands_making, indexes_of, keep_highest, keep_lowest, keep_scores }
@@ -90,10 +90,16 @@ pub fn compare(first: [Term], second: [Term], limit: StateLimit) -> Comparison {
   claim if succeeds { result.shares(higher, equal, lower) }
   claim if succeeds { higher + equal + lower == all_ways(first) * all_ways(second) }
 
-  Comparison.of(tally_within(difference(first, second), limit))
+  both = difference(first, second)
+  lead = tally_within(both, limit)
+  proof difference_has_every_roll(both, first, second)
+  proof compared_as_meant(lead, both, first, second)
+  Comparison.of(lead)
 }
 
 fn difference(first: [Term], second: [Term]) -> List<Term> {
+  claim is_difference(result, first, second)
+
   first + second.map(term => Term { ..term, is_subtracted: not term.is_subtracted })
 }
 
@@ -131,6 +137,7 @@ fn with_commas(number: Integer) -> Text { number.decimal().with_commas() }
 
 fn tally_terms(terms: [Term], edit meter: Meter) -> Tally {
   claim counts_terms(result, terms) and sum_of(result.ways) == all_ways(terms)
+  claim is_within_bound(result, terms)
 
   // It goes through exactly as many partial outcomes as `Needs.of` forecasts.
   claim meter.outcomes == old meter.outcomes + outcomes_in(terms)
@@ -138,6 +145,7 @@ fn tally_terms(terms: [Term], edit meter: Meter) -> Tally {
   var sum = Tally.certain(Integer.from_int(0))
   for done, term in terms {
     invariant counts_terms(sum, terms[..done]) and sum_of(sum.ways) == all_ways(terms[..done])
+    invariant is_within_bound(sum, terms[..done])
     invariant sum.ways.size == sum_totals(terms[..done])
     invariant meter.outcomes == old meter.outcomes + outcomes_in(terms[..done])
 

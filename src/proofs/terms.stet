@@ -7,6 +7,11 @@ spec fn counts_terms(sum: Tally, terms: [Term]) -> Bool {
   }
 }
 
+spec fn is_within_bound(sum: Tally, terms: [Term]) -> Bool {
+  -total_bound(terms) <= sum.lowest.value()
+    and sum.lowest.value() + sum.ways.size <= total_bound(terms) + 1
+}
+
 spec fn counts_pool(tally: Tally, pool: Pool) -> Bool {
   tally.lowest.value() >= -pool_bound(pool)
     and tally.lowest.value() + tally.ways.size <= pool_bound(pool) + 1
