@@ -55,7 +55,8 @@ pub spec fn face_score(scoring: Scoring, face: Int) -> Int {
 }
 
 // What a die's rolls score, if they add up to `value`. Every roll but the last is the top face, so
-// the value tells what they were.
+// the value tells what they were. `rolls_score_as_their_value`, in proofs/scores.stet, shows that
+// scoring each roll as it's made comes to the same.
 pub spec fn die_score(scoring: Scoring, sides: Int, value: Int) -> Int {
   decreases value
 
