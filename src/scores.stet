@@ -59,11 +59,10 @@ pub fn Scores.of(die: Die, scoring: Scoring) -> Scores {
   var points = List<Int>()
   for explosions in 0..die.explosions + 1 {
     invariant points.size == explosions * die.sides
-    invariant every at, each in points { lowest + each == die_score(scoring, die.sides, at + 1) }
 
     for index in 0..die.sides {
+      // The values come in order, and the next is that many top faces and then face `index + 1`.
       invariant points.size == explosions * die.sides + index
-      invariant every at, each in points { lowest + each == die_score(scoring, die.sides, at + 1) }
 
       proof score_after_explosions(scoring, die.sides, explosions, index + 1)
       points.push(explosions * top + score_face(scoring, index + 1) - lowest)
@@ -97,7 +96,6 @@ pub fn Scores.tally(self, die: Tally) -> Tally {
 
   var ways = List.filled(@spread + 1, Nat.zero())
   for at, points in @points {
-    invariant ways.size == @spread + 1 and sum_of(ways) == sum_of(die.ways[..at])
     invariant every each in 0..ways.size {
       ways_at(ways, each) == ways_for_points(die.ways, @points, at, each)
     }

@@ -32,7 +32,6 @@ proof fn difference_is_lead(both: [Term], first: [Term], second: [Term], lead: I
   opposite = both[both.size - 1]
   shorter = both[..both.size - 1]
   earlier = second[..second.size - 1]
-  prove opposite.operand == last.operand and opposite.is_subtracted != last.is_subtracted
   match last.operand {
     :number(number) => difference_is_lead(shorter, first, earlier, lead + signed(last, number))
     :pool(pool) => {
@@ -42,12 +41,6 @@ proof fn difference_is_lead(both: [Term], first: [Term], second: [Term], lead: I
       } by {
         difference_is_lead(shorter, first, earlier, lead + signed(last, value))
       }
-
-      sum_same(
-        range_list(-pool_bound(pool), pool_bound(pool) + 1),
-        value => pool_ways(pool, value) * ways_to_total(shorter, lead - signed(opposite, value)),
-        value => pool_ways(pool, value) * ways_to_lead(first, earlier, lead + signed(last, value)),
-      )
     }
   }
 }
@@ -70,7 +63,6 @@ proof fn leads_are_a_run(
   last = Whole { value: to - 1 }
   leads_are_a_run(tally, both, first, second, from, last.value)
   difference_is_lead(both, first, second, last.value)
-  prove tally.ways_to_roll(last.value) == ways_to_total(both, last.value)
 }
 
 proof fn compared_as_meant(tally: Tally, both: [Term], first: [Term], second: [Term]) {

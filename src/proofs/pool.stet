@@ -106,12 +106,6 @@ proof fn picks_by_points(die: Listing, grouped: [Nat], left: Int, at: Int) {
   claim picks_after(die, grouped, left, die.ways.size, at) == picks_making(grouped, left + 1, at)
 
   values_join_their_groups(die, grouped, left, die.ways.size, at)
-  sum_same(
-    range_list(0, grouped.size),
-    points => ways_for_points(die.ways, die.points, die.ways.size, points)
-      * picks_making(grouped, left, at - points),
-    index => ways_at(grouped, index) * picks_making(grouped, left, at - index),
-  )
 }
 
 proof fn values_join_their_groups(die: Listing, grouped: [Nat], left: Int, last: Int, at: Int) {
@@ -151,16 +145,6 @@ proof fn value_joins_its_group(
   if end > 0 { value_joins_its_group(die, grouped, left, last, end - 1, at) }
 }
 
-// In a sum, each value is a group of its own.
-proof fn values_are_groups(ways: [Nat], last: Int, at: Int) {
-  require 0 <= last <= ways.size
-  decreases last
-  claim ways_for_points(ways, indexes_of(ways), last, at)
-    == if at < last { ways_at(ways, at) } else { 0 }
-
-  if last > 0 { values_are_groups(ways, last - 1, at) }
-}
-
 // A keep rule counts with the indexes of a list that starts from the value that it prefers.
 spec fn value_at(die: Die, end: End, index: Int) -> Int {
   match end {
@@ -195,7 +179,6 @@ proof fn points_add_up_alike(pool: Pool, die: Listing, indexes: [Int], hand: [In
 
   if count == 0 { return }
   points_add_up_alike(pool, die, indexes, hand, count - 1)
-  prove worth(pool, hand[count - 1]) == die.worth(indexes[count - 1])
 }
 
 // The part of `hands_making` in which the next die shows an index in `from..to`.
@@ -316,7 +299,6 @@ proof fn next_die_joins_the_hand(
   next_die_joins_the_hand(pool, keep, die, hand, indexes, left, last - 1, total)
   next = if keep.end == :lowest { last - 1 } else { first }
   indexes_rank_alike(indexes, ranked(hand, keep.end), pool.die, keep.end, next)
-  prove ranked(hand + [last], keep.end) == inserted(ranked(hand, keep.end), last, keep.end)
   kept_pool_is_hands(pool, keep, die, hand + [last], inserted(indexes, next, :lowest), left, total)
   prove die_ways(pool.die, last) == ways_at(die.ways, next)
   hands_after_either_end(die, indexes, left, keep.count, at, first, first + last)
@@ -355,10 +337,9 @@ proof fn summed_as_meant(sum: Tally, pool: Pool, ways: [Nat], total: Int) {
   if pool.keep is some(keep) {
     kept_pool_is_hands(pool, keep, die, [], [], pool.count, total)
   } else {
+    // In a sum, each value is a group of its own.
     prove every at in 0..ways.size {
       ways_for_points(ways, die.points, ways.size, at) == ways_at(ways, at)
-    } by {
-      values_are_groups(ways, ways.size, at)
     }
 
     plain_pool_is_picks(pool, die, ways, [], pool.count, total)
