@@ -11,8 +11,8 @@ Rules 1 to 4 hold for scores just as they do for sums.
 3. Every total that can be rolled is listed once, and no other total is.
 4. Every fraction is in lowest terms.
 5. Rerolls apply first, then explosions, then keeping, then counting successes, whatever order I
-   write them in. So a roll that's rerolled away scores nothing, each roll of an exploding die scores
-   by its own face, and dice are kept by their sums and never by their scores.
+   write them in. So a roll that's rerolled away scores nothing, each roll of an exploding die
+   scores by its own face, and dice are kept by their sums and never by their scores.
 6. If my expression needs more states than my limit, I'm told why before any counting starts. If it
    doesn't, I get my answer. One limit covers both sides of `vs`, and the limit that a refusal
    suggests is enough.

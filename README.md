@@ -1,7 +1,8 @@
 # dice
 
 A command that prints the exact odds of a dice expression: every possible total with its
-probability as a reduced fraction, and the average. Nothing is sampled or rounded.
+probability as a reduced fraction, and the average. It can also count successes, and compare one
+roll with another. Nothing is sampled or rounded.
 
 Build it with `stet release -o out/dice`, and put out/ on your PATH.
 
@@ -38,14 +39,21 @@ An expression adds and subtracts pools and whole numbers, as in `2d20kh1 + 5 - d
 | `e` times | `3d6e2` | Explode: on its top face, a die is rolled again and added, at most that many times. |
 | `kh` count | `4d6kh3` | Keep that many of the highest dice. |
 | `kl` count | `2d20kl1` | Keep that many of the lowest dice. |
+| `cs` faces | `8d10cs8..10` | Count successes: each roll of those faces scores 1. |
+| `cd` faces | `8d10cs8,9cd10` | Each roll of those faces scores 2. |
+| `cf` faces | `8d10cs8..10cf1` | Each roll of those faces scores -1. |
 
 Faces are numbers and ranges with commas between them, as in `1..3,6`. A pool can have one reroll
-rule, one explode rule and one keep rule. Capitals are fine, and so are spaces between the parts,
-except as below.
+rule, one explode rule, one keep rule, and each of `cs`, `cd` and `cf` once. Capitals are fine, and
+so are spaces between the parts, except as below.
+
+A pool with `cs`, `cd` or `cf` is worth its score in place of its sum. Other faces score 0, so `cs8`
+counts only the 8s, and a face can't be in two of the three lists. A score may be zero or negative,
+and is added and subtracted like any other term.
 
 Two likely slips are refused, since they'd give the odds of another roll:
-- **A dash with a face of a reroll rule directly before it and a digit directly after it,** as in
-  `2d6ro1-2`. Write `2d6ro1..2` for the range, or `2d6ro1 -2` to subtract. Every other dash
+- **A dash with a listed face directly before it and a digit directly after it,** as in `2d6ro1-2`
+  or `8d10cs8-10`. Write `2d6ro1..2` for the range, or `2d6ro1 -2` to subtract. Every other dash
   subtracts, as in `2d6ro1-d4` and `4d6ro1kh3-2`.
 - **A space between a pool's number of dice and its `d`,** as in `d20 + 5 d6`, even if they're
   separate arguments. Write `5d6` to roll five dice, or put `+` or `-` between the two.
@@ -59,9 +67,27 @@ However you write them, they apply in this order:
 2. **Explode.** A die explodes if it shows its top face after any reroll, and again each time that
    the extra roll is the top face too, up to the stated number for that die. Extra rolls are never
    rerolled. So `d6e2` goes up to 18, and can't be 6 or 12.
-3. **Keep.** A die and its extra rolls count as one die, whose value is their sum.
+3. **Keep.** A die and its extra rolls count as one die, whose value is their sum. Dice are chosen
+   by those sums, and never by their scores.
+4. **Count.** Only the kept dice score, and a roll that was rerolled away scores nothing. A die's
+   first roll and each extra roll score separately, by their faces. So under `d10e2cs8..10cf1`,
+   10, 10, 8 scores 3, and 10, 1 scores 0.
 
 Then the pools, which are independent, and the numbers are added and subtracted.
+
+### Comparing
+Put `vs` between two whole expressions to see how the first compares with the second. They're rolled
+independently, and either may be just a number or begin with a sign. There can be only one `vs`.
+
+    $ dice d20+5 vs 15
+    outcome   probability
+    higher    1/2
+    equal     1/20
+    lower     9/20
+    at least  11/20
+    at most   1/2
+
+All five rows are always there, with `0` for impossible and `1` for certain.
 
 ## The state limit
 The odds are counted without listing every roll. A plain pool is added up a die at a time. A pool
@@ -73,10 +99,20 @@ have more than 1,000 bits, each partial outcome counts as (bits / 1,000)² state
 Each roll adds a whole number of bits: 3 for a d6, 1 for `d6rr1..4` and none for a d1. Under a keep
 rule a die adds at least 1, since the ways to choose among the dice are counted too.
 
+A pool that counts successes still has a state for each value of its die, but its running totals are
+scores, which usually span far less than sums. One roll's scores are taken to run from the least to
+the most that the pool's rules give, always including 0. Each explosion widens that by what the top
+face scores, so a `d10e2cs8..10cf1` has 30 values, and 5 scores from -1 to 3. Its bits are the same
+as for a sum.
+
+With `vs`, one limit covers both sides. They need the states of a single expression that subtracts
+each term of the second from the first, so `2d6 vs d8+1` needs as many as `2d6-d8-1`.
+
 The states are worked out by formula first, so an expression that needs too many is refused at once.
-The limit is 5,000,000 unless you pass `--max-states`. That's enough for `400d6`, `30d100` or
-`100d6kh50`, each of which takes well under a second. An answer with over a million long fractions
-takes much more: `47d1666666kl1` prints about 1 GB, and needs nearly as much memory.
+The limit is 5,000,000 unless you pass `--max-states`. That's enough for `400d6`, `30d100`,
+`100d6kh50`, `100d10e2cs8..10cf1`, `20d10e2kh10cs8..10` or `200d6cs5,6 vs 200d6cs5,6`, each of which
+takes well under a second. An answer with over a million long fractions takes much more:
+`47d1666666kl1` prints about 1 GB, and needs nearly as much memory.
 
     $ dice 4d6ro1kh3 --max-states 100
     dice: this expression needs 118 states, and the limit is 100
@@ -94,16 +130,22 @@ printed. They compare those with src/meaning.stet, which says what an expression
 every face of every roll, and which is the file to read if you want to check what they promise.
 
 These are proved, for any expression whose calculation finishes:
-- Each probability is exactly the chance of that total, with rerolls applied first, then explosions,
-  then keeping. The probabilities add up to one, and the average is exact.
+- Each probability is exactly the chance of that total, for sums and for scores, with rerolls
+  applied first, then explosions, then keeping, then counting. The probabilities add up to one, and
+  the average is exact.
 - Every total that can be rolled is listed once, in order, and no other is.
+- With `vs`, higher, equal and lower are exactly the chances that the first side's total minus the
+  second's is above, at and below zero, and they add up to one. At least is higher plus equal, and
+  at most is lower plus equal.
 - Every fraction is in lowest terms.
+- A die's score is worked out from its value, and that's the same as scoring each of its rolls.
 - `rr` is counted as an equal chance for each face that stands, and those are the only chances that
   fit its rule: that the first roll either stands or starts the die again.
 - A list of faces stands for just the faces in it, however its ranges overlap or are ordered.
 - An expression is refused as too large exactly when its forecast of states is over the limit, and
   then no counting starts. The partial outcomes in that forecast are as many as the counting goes
-  through, and a refusal carries the number of states that it was refused for.
+  through, and a refusal carries the number of states that it was refused for. With `vs`, one
+  forecast covers both sides, and a refusal comes before either is counted.
 - Each partial outcome counts as the states that the formula above gives. The bits in it are enough
   for the number of possible rolls, and at most twice as many as that takes. For this, a die under a
   keep rule counts as having at least two ways to fall.
@@ -119,15 +161,17 @@ These are also checked on every run, and the program stops without an answer if 
 - While a fraction is reduced, no remainder is negative, and both of its parts are divided exactly.
 
 The rest is only tested:
-- **Reading the expression,** which includes marking a mistake, and that the order in which you
-  write the rules doesn't matter. The parser is compared with a second reader on short texts and on
-  generated typos. The two slips above are also put at every place that they fit in generated
-  expressions, and the command has to mark each one and print no odds.
+- **Reading the expression,** which includes marking a mistake, refusing a face in two counting
+  rules, and that the order in which you write the rules doesn't matter. The parser is compared with
+  a second reader on short texts and on generated typos. The two slips above are also put at every
+  place that they fit in generated expressions, on either side of `vs` too, and the command has to
+  mark each one and print no odds.
 - **Printing the odds.** The whole output is compared with a model that plays out every roll of
   small pools, written in any order of rules and with ranges, capitals and spaces. Scripts compare
-  the built program with Python's fractions, on sums of pools of up to 20 dice and on a few near the
-  limit.
-- **The exact number of bits** that each roll adds, within the proved bounds.
+  the built program with Python's fractions, on sums, scores and comparisons of pools of up to 20
+  dice, and on a few near the limit.
+- **The exact number of bits** that each roll adds, within the proved bounds, and that a die's
+  scores are taken to span no more than is said above.
 - **That an expression within the limit gets its answer,** and that a refusal is quick.
 
 Run the proofs with `stet prove`, and the tests with `stet test --scripts`, which needs Python 3.9
