@@ -1,7 +1,11 @@
 # Notes
 
 ## Open questions about the spec
-None.
+- Should `2d6ro5+2` and `8d10cs8+2` be refused as likely slips? The ticket for "and up" gives that
+  meaning to a `+` directly after a face, but these already add 2, and rule 9 keeps the first one's
+  answer. So in all five rules, a `+` still adds if a number or a die comes next, even after a
+  space: `8d10cs8+2` counts only the 8s, and `8d10cs8+ + 2` counts 8 and up. Someone who meant the
+  second isn't warned, but refusing these would take an exception to rule 9.
 
 ## Rules that must always hold
 Rules 1 to 4 hold for scores just as they do for sums.
@@ -24,6 +28,8 @@ Rules 1 to 4 hold for scores just as they do for sums.
    first side's total minus the second's is above, at and below zero.
 9. An expression with no counting rule and no `vs` gets the same answer as it did before those were
    added, as fast, and for the same number of states.
+10. A list of faces that's written with "and up", as in `8d10cs8+`, gets exactly the same odds, for
+    the same number of states, as that list written with a range to the top face.
 
 ## Other rules that a user would notice
 - No rounded number is printed, so there are no percentages.
@@ -36,6 +42,8 @@ Rules 1 to 4 hold for scores just as they do for sums.
 - A face in two of `cs`, `cd` and `cf` is a mistake that says "already", and is marked at the `c` of
   the later rule. It's found as soon as that face or its range has been read, so `d6cs6cd6,7` is
   marked for the 6, and `d6cs6cd7,6` for the 7.
+- `d10cs3..8+` and `d10cs8 +` are marked after the `+`, as sums that lack a term. `d10cs3+..8` is
+  marked at its dots.
 - Only the first mistake is reported, so `0 d6` is marked for having no dice, and not for its space.
 - A face that's listed twice in one rule counts once.
 - A number in an expression is at most 9,223,372,036,854,775,807. Totals have no such bound.
