@@ -318,6 +318,68 @@ test "a face in two counting rules is refused" with scenarios {
   })
 }
 
+test "a plus after a face means that face and up" with scenarios {
+  successes = """
+    total  probability
+        0  343/1728
+        1  245/576
+        2  175/576
+        3  125/1728
+    average: 5/4 = 1 + 1/4
+
+    """
+
+  rerolled = """
+    total  probability
+        1  23/144
+        2  19/48
+        3  13/48
+        4  7/48
+        5  1/48
+        6  1/144
+    average: 359/144 = 2 + 71/144
+
+    """
+
+  exploding = """
+    outcome   probability
+    higher    182583581/6250000000
+    equal     2004566901/25000000000
+    lower     890603951/1000000000
+    at least  109396049/1000000000
+    at most   6067416419/6250000000
+
+    """
+
+  both_sides = """
+    outcome   probability
+    higher    235/648
+    equal     161/648
+    lower     7/18
+    at least  11/18
+    at most   413/648
+
+    """
+
+  with_tool(() => {
+    expect run_command("3d12cs8+") == CommandResult { stdout: successes }
+    expect run_command("2d6ro5+,1kl1") == CommandResult { stdout: rerolled }
+    expect run_command("4d10cs8+e2cf1 vs 3") == CommandResult { stdout: exploding }
+    expect run_command("'3D6CS4,5CD6+ VS d8rr7,4+'") == CommandResult { stdout: both_sides }
+  })
+}
+
+test "a mistake with and up is marked, and no odds are printed" with scenarios {
+  with_tool(() => {
+    expect run_command("d6cs7+") == refusal("a d6 has no face 7", "d6cs", "7+")
+    expect run_command("d6rr1+") == refusal("rerolling every face would never end", "d6rr", "1+")
+    expect run_command("5d10cs7+cd10")
+      == refusal("face 10 is already counted by an earlier rule", "5d10cs7+", "cd10")
+    expect run_command("d10cs3..8+")
+      == refusal("expected dice such as 2d6, or a number", "d10cs3..8+", "")
+  })
+}
+
 test "vs prints how the first side compares with the second" with scenarios {
   check = """
     outcome   probability

@@ -5,7 +5,9 @@
 //     term       = number | [number] "d" number {rule}
 //     rule       = ("ro" | "rr" | "cs" | "cd" | "cf") faces | "e" number | ("kh" | "kl") number
 //     faces      = range {"," range}
-//     range      = number [".." number]
+//     range      = number [".." number | "+"]
+//
+// The "+" of a range means "and up". It has to touch its face, and can't be followed by a term.
 //
 // Two likely slips are refused: a dash directly between a face and a digit, as in "2d6ro1-2", which
 // may be meant as a range, and a space before the "d" of "5 d6", where a sign may be missing.
@@ -197,12 +199,21 @@ fn parse_counted_faces(
 fn parse_range(edit input: Scanner, sides: Positive, meaning: Str) -> FaceRange {
   start = token_start(edit input)
   low = parse_face(edit input, sides, meaning)
+  if eat_and_up(edit input) { return FaceRange { low, high: sides } }
+
   high = if input.eat_token("..") { parse_face(edit input, sides, meaning) } else { low }
   if high < low {
     fail input.error_at(start, "a range of faces has to go from low to high")
   }
 
   FaceRange { low, high }
+}
+
+// Call this just after a face. It leaves a "+" that has a term to add, as in "2d6ro1+3".
+fn eat_and_up(edit input: Scanner) -> Bool {
+  following = input.rest.strip_prefix("+") else return false
+  starts_term = following.trim_start().bytes is ['0'..='9' | 'd', ..]
+  not starts_term and input.eat("+")
 }
 
 fn parse_face(edit input: Scanner, sides: Positive, meaning: Str) -> Int {

@@ -99,6 +99,57 @@ test "a face in two counting rules is marked at the later one, unless a mistake 
   expect mistake("d6cs1,3cd2,4cf5..6 + d6cs6") == "no mistake"
 }
 
+// The odds and the states depend only on what's read, so they're the same too.
+test "a face and up is read just as a range to the top face is" {
+  rule = each("ro", "rr", "cs", "cd", "cf")
+  sides = each(4, 12, Int.max_value())
+  for face in [3, sides - 1, sides] {
+    for before in ["", " ", "2,", "2..3, ", "{sides},"] {
+      for after in ["", ",1", " ,4", "e2", " KH1", "vs3", " vs d6", "+2", " + d4", "-2", " -d4"] {
+        start = "2d{sides}{rule}{before}{face}"
+        expect reading("{start}+{after}") == reading("{start}..{sides} {after}")
+      }
+    }
+  }
+}
+
+test "and up goes as far as its own die's top face" {
+  expect parse("d6cs6+") == parse("d6cs6")
+  expect parse("d6ro1+") == parse("d6ro1..6")
+  expect parse("d6e2cs5+") == parse("d6e2cs5..6")
+  expect parse("d6rr5+,2+,3") == parse("d6rr2..6")
+  expect parse("d10cs8+ + d12cs8+ vs d8cs8+") == parse("d10cs8..10 + d12cs8..12 vs d8cs8")
+}
+
+test "a plus after a face still adds if a term follows it" {
+  rule = each("ro", "rr", "cs", "cd", "cf")
+  for faces in ["1", "5", "1,3", "2..4", "5+,1"] {
+    for term in ["2", " 2", "\t2", "0", "d4", " D4", "2d4"] {
+      expect parse("2d6{rule}{faces}+{term}").terms
+        == parse("2d6{rule}{faces}").terms + parse(term).terms
+    }
+  }
+}
+
+test "and up has the mistakes of a range" {
+  expect mistake("d6cs7+") == "4: a d6 has no face 7"
+  expect mistake("d6e1cs7+") == "6: a d6 has no face 7"
+  expect mistake("d6ro0+") == "4: a d6 has no face 0"
+  expect mistake(each("d6rr1+", "d6rr3+,1,2")) == "4: rerolling every face would never end"
+  expect mistake(each("5d10cs7+cd10", "5d10cd10cs7+"))
+    == "8: face 10 is already counted by an earlier rule"
+  expect mistake("d6ro5+,1-2").starts_with("8: a range of faces is written")
+  expect mistake("d6ro5+2 d6").starts_with("8: remove the space")
+}
+
+test "and up goes only directly after a single face" {
+  expect mistake("d10cs3..8+") == "10: expected dice such as 2d6, or a number"
+  expect mistake("d10cs3+..8") == "7: expected a rule (ro, rr, e, kh, kl, cs, cd or cf), +, - or vs"
+  expect mistake(each("d10cs8 +", "d10cs8 +e2", "d10cs8++", "2d10kh1+", "10d10e2+"))
+    == "8: expected dice such as 2d6, or a number"
+  expect mistake("d10cs+") == "5: expected a face to count"
+}
+
 test "the order that rules are written in makes no difference" {
   rules = each("ro1kh3e2", "e2ro1kh3", "e2kh3ro1", "kh3ro1e2", "kh3 e2 ro1")
   expect parse("4d6{rules}") == parse("4d6ro1e2kh3")
@@ -132,7 +183,19 @@ const keys: List<Text> = [
 ]
 
 test "every short ending is read as the second reader reads it, or marked at the same place" {
-  start = each("", "2d3", "d2rr1", "d3ro2..", "2d2kh1e1", "d3cs2", "1vs", "d2 vs d2", "d3cf2cd1..")
+  start = each(
+    "",
+    "2d3",
+    "d2rr1",
+    "d3ro2..",
+    "2d2kh1e1",
+    "d3cs2",
+    "1vs",
+    "d2 vs d2",
+    "d3cf2cd1..",
+    "d3rr2+",
+    "d3cf3cs",
+  )
   for first in keys {
     for second in keys {
       for third in keys + [""] {

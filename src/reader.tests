@@ -16,6 +16,7 @@ type Kind =
   | score
   | versus
   | dots
+  | and_up
   | comma
   | half_rule
   | other
@@ -55,6 +56,19 @@ fn tokens(text: Str) -> List<Token> {
   found + [Token { kind: :end, text: "", at }]
 }
 
+// Tells each "+" that means "and up" from a sign, by the tokens around it.
+fn mark_and_up(take all: List<Token>) -> List<Token> {
+  for at in 2..all.size - 1 {
+    follows_face = all[at - 2].kind is :reroll | :score | :comma and all[at - 1].kind == :number
+    has_term = all[at + 1].kind is :number | :dice
+    if all[at].text == "+" and follows_face and all[at - 1].touches(all[at]) and not has_term {
+      all[at].kind = :and_up
+    }
+  }
+
+  all
+}
+
 // What was read last.
 type Place =
   | start
@@ -68,7 +82,7 @@ type Place =
   | before_face
   | low
   | dots
-  | high
+  | high  // the end of a range, which is a face or the "+" of "and up"
 
 table next_place(place: Place, kind: Kind) -> Place? {
   :start                             | :sign                   => :sign
@@ -83,6 +97,7 @@ table next_place(place: Place, kind: Kind) -> Place? {
   :explode or :keep                  | :number                 => :amount
   :before_face                       | :number                 => :low
   :low                               | :dots                   => :dots
+  :low                               | :and_up                 => :high
   :dots                              | :number                 => :high
   :low or :high                      | :comma                  => :before_face
   _                                  | _                       => none
@@ -161,16 +176,17 @@ fn Draft.term(self) -> Term {
 }
 
 pub fn read_expression(text: Str) -> Reading {
-  all = tokens(text)
+  all = mark_and_up(tokens(text))
   var terms = List<Term>(), draft = Draft {}, place = Place.start, first_side: List<Term>? = none
   for index, token in all {
-    ends_range = place == :high or (place == :low and token.kind != :dots)
+    ends_range = place == :high or (place == :low and token.kind is not :dots | :and_up)
     if ends_range and draft.recounts_at() is some(at) { return :mistake(at) }
     if ends_range and token.kind != :comma and draft.rerolls_forever() {
       return :mistake(draft.faces_at)
     }
 
-    if place is :low | :high and token.text == "-" and all[index - 1].touches(token) {
+    follows_face = place is :low | :high and all[index - 1].kind == :number
+    if follows_face and token.text == "-" and all[index - 1].touches(token) {
       following = all[index + 1]
       if following.kind == :number and token.touches(following) { return :mistake(token.at) }
     }
@@ -186,6 +202,8 @@ pub fn read_expression(text: Str) -> Reading {
     next = next_place(place, token.kind) else return :mistake(token.at)
     number = if token.kind == :number {
       token.text.to_int() else return :mistake(token.at)
+    } else if token.kind == :and_up {
+      draft.sides
     } else {
       1
     }
