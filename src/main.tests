@@ -369,6 +369,22 @@ test "a plus after a face means that face and up" with scenarios {
   })
 }
 
+test "and up gets the same odds as a range to the top face, for the same number of states" (
+  sample: Sample,
+  spelling: Spelling,
+) with scenarios {
+  open_ended = sample.text(Spelling { ..spelling, writes_and_up: true })
+  written_out = sample.text(Spelling { ..spelling, writes_and_up: false })
+  with_tool(() => {
+    answer = run_command(open_ended)
+    expect answer.exit_code == 0 and answer == run_command(written_out)
+
+    // A refusal says how many states are needed.
+    refused = run_command("{open_ended} --max-states 1")
+    expect refused.exit_code == 1 and refused == run_command("{written_out} --max-states 1")
+  })
+}
+
 test "a mistake with and up is marked, and no odds are printed" with scenarios {
   with_tool(() => {
     expect run_command("d6cs7+") == refusal("a d6 has no face 7", "d6cs", "7+")

@@ -57,6 +57,7 @@ pub data Spelling {
   order: RuleOrder,
   count_places: [u8; 3],
   listing: Listing,
+  writes_and_up: Bool,
   writes_one_die: Bool,
   leads_with_plus: Bool,
   capitals: [Bool; 7],
@@ -70,13 +71,20 @@ fn runs(faces: [Int]) -> List<List<Text>> {
   List.filled_by(starts.size, at => ["{starts[at]}", "..", "{ends[at]}"])
 }
 
-fn Listing.parts(self, faces: [Int]) -> List<Text> {
+// This part is written as "+", but isn't a sign.
+const and_up = "and up"
+
+fn Spelling.face_parts(self, faces: [Int], sides: Int) -> List<Text> {
   singles: List<List<Text>> = faces.map(face => ["{face}"])
-  items = match self {
+  var items = match @listing {
     :one_by_one => singles
     :ranges => runs(faces)
     :backward => singles.reversed()
     :overlapping => singles.last_items(2) + runs(faces).reversed() + singles.first_items(2)
+  }
+
+  for edit item in items {
+    if @writes_and_up and item.last() == "{sides}" { item = [item[0], and_up] }
   }
 
   items.join([","])
@@ -85,7 +93,8 @@ fn Listing.parts(self, faces: [Int]) -> List<Text> {
 fn SamplePool.parts(self, spelling: Spelling) -> List<Text> {
   var rules = List.filled(3, List<Text>())
   if not @rerolled().is_empty() {
-    rules[0] = [if @reroll == :once { "ro" } else { "rr" }] + spelling.listing.parts(@rerolled())
+    rules[0] =
+      [if @reroll == :once { "ro" } else { "rr" }] + spelling.face_parts(@rerolled(), @sides)
   }
 
   if @explosions > 0 { rules[1] = ["e", "{@explosions}"] }
@@ -100,7 +109,7 @@ fn SamplePool.parts(self, spelling: Spelling) -> List<Text> {
     faces = @faces_under(rule)
     if faces.is_empty() { continue }
     place = spelling.count_places[Int(rule)] % (ordered.size + 1)
-    ordered.insert(place, ["{rule.name}"] + spelling.listing.parts(faces))
+    ordered.insert(place, ["{rule.name}"] + spelling.face_parts(faces, @sides))
   }
 
   var parts: List<Text> = ["d", "{@sides}"]
@@ -133,10 +142,10 @@ fn is_d_after_count(parts: [Text], at: Int) -> Bool {
 
 fn Spelling.wants_space(self, at: Int) -> Bool { @spaces[at % @spaces.size] }
 
-// A number of dice has to touch its "d", and a dash between a face and a number needs a space on
-// one side.
+// A number of dice has to touch its "d", and "and up" its face. A dash between a face and a number
+// needs a space on one side.
 fn Spelling.has_space_before(self, parts: [Text], at: Int) -> Bool {
-  if is_d_after_count(parts, at) { return false }
+  if is_d_after_count(parts, at) or parts[at] == and_up { return false }
 
   is_like_range = parts[at] == "-" and is_face(parts, at - 1) and is_number(parts[at + 1])
   @wants_space(at) or (is_like_range and not @wants_space(at + 1))
@@ -145,7 +154,8 @@ fn Spelling.has_space_before(self, parts: [Text], at: Int) -> Bool {
 // Returns each part as it's written, with any space before it.
 fn Spelling.write(self, parts: [Text]) -> List<Text> {
   List.filled_by(parts.size, at => {
-    part = if @capitals[at % @capitals.size] { parts[at].upper_ascii() } else { parts[at] }
+    typed = parts[at].replace(and_up, "+")
+    part = if @capitals[at % @capitals.size] { typed.upper_ascii() } else { typed }
     if @has_space_before(parts, at) { " {part}" } else { part }
   })
 }
@@ -323,6 +333,7 @@ test "a spelling can reorder the rules, and use ranges, capitals and spaces" {
     order: 5,
     count_places: [0, 0, 3],
     listing: :ranges,
+    writes_and_up: false,
     writes_one_die: false,
     leads_with_plus: true,
     capitals: [true; 7],
@@ -336,4 +347,8 @@ test "a spelling can reorder the rules, and use ranges, capitals and spaces" {
   unspaced = Spelling { ..spelling, spaces: [false; 11] }
   expect Sample { first: scored, second: none, subtracts: false, bonus: 0 }.text(unspaced)
     == "+3D4CS3..4KL2E2CF1..1RO1..2,4..4+0"
+
+  open_ended = Spelling { ..unspaced, writes_and_up: true }
+  expect Sample { first: scored, second: none, subtracts: false, bonus: -7 }.text(open_ended)
+    == "+3D4CS3+KL2E2CF1..1RO1..2,4+-7"
 }

@@ -13,6 +13,7 @@ from math import comb, lcm
 MAX_HANDS = 500
 SCORES = {"cs": 1, "cd": 2, "cf": -1}
 rng = random.Random(1)
+spelling_rng = random.Random(2)
 
 
 def die_weights(sides, reroll, faces, explosions, worth):
@@ -63,6 +64,21 @@ def pool_weights(die, count, keep, kept):
     return combine(hands, {0: 1}, lambda hand, _: total_of(hand))
 
 
+def list_text(ranges, sides):
+    """Writes ranges of faces. Those that run to the top face may be replaced by "and up"."""
+    faces = {face for low, high in ranges for face in range(low, high + 1)}
+    items, open_from = [], sides + 1
+    for low, high in ranges:
+        if low >= open_from:
+            continue
+        if faces.issuperset(range(low, sides + 1)) and spelling_rng.random() < 0.5:
+            items.append(f"{low}+")
+            open_from = low
+        else:
+            items.append(f"{low}..{high}" if high > low else f"{low}")
+    return ",".join(items)
+
+
 def random_pool(may_score):
     """Returns a pool's text, and the weight of each of its totals."""
     count, sides = rng.randint(1, 20), rng.choice([1, 2, 3, 4, 5, 6, 6, 7, 8, 10, 12, 20])
@@ -76,7 +92,7 @@ def random_pool(may_score):
         more = faces | set(range(low, high + 1))
         if reroll == "ro" or len(more) < sides:
             faces = more
-            listed.append(f"{low}..{high}" if high > low else f"{low}")
+            listed.append((low, high))
 
     counting = rng.sample(sorted(SCORES), rng.randint(0, 3)) if may_score else []
     counted = {face: rng.choice(counting + [None]) for face in range(1, sides + 1) if counting}
@@ -90,13 +106,14 @@ def random_pool(may_score):
         kept -= 1
 
     rules = [
-        reroll + ",".join(listed) if listed else "",
+        reroll + list_text(listed, sides) if listed else "",
         f"e{explosions}" if explosions else "",
         f"{keep}{kept}" if keep else "",
     ]
     for rule in counting:
         if rule in counted.values():
-            rules.append(rule + ",".join(f"{face}" for face in counted if counted[face] == rule))
+            singles = [(face, face) for face in counted if counted[face] == rule]
+            rules.append(rule + list_text(singles, sides))
     rng.shuffle(rules)
     return f"{count}d{sides}" + "".join(rules), pool_weights(die, count, keep, kept)
 
