@@ -47,6 +47,15 @@ Faces are numbers and ranges with commas between them, as in `1..3,6`. A pool ca
 rule, one explode rule, one keep rule, and each of `cs`, `cd` and `cf` once. Capitals are fine, and
 so are spaces between the parts, except as below.
 
+A `+` directly after a face means "and up": that face and every higher one, as far as the die's top
+face, even if it explodes. So `8d10cs8+` is `8d10cs8..10`, and `8d12cs8+` is `8d12cs8..12`, with the
+same odds and states. It works anywhere in any list of faces, as in `2d6ro5+,1` or
+`8d10cs8+e2cf1 vs 3`. A range can't have one, so `3..8+` and `3+..8` are mistakes, and so is `8 +`.
+
+**A `+` with a number or a die after it always adds,** even if there's a space between them. So
+`8d10cs8+2` and `8d10cs8+ 2` count only the 8s, and add 2. To count 8 and up and then add or
+subtract, write `8d10cs8+ + 2` or `8d10cs8+ - 2`, with or without the spaces.
+
 A pool with `cs`, `cd` or `cf` is worth its score in place of its sum. Other faces score 0, so `cs8`
 counts only the 8s, and a face can't be in two of the three lists. A score may be zero or negative,
 and is added and subtracted like any other term.
@@ -166,6 +175,8 @@ The rest is only tested:
   a second reader on short texts and on generated typos. The two slips above are also put at every
   place that they fit in generated expressions, on either side of `vs` too, and the command has to
   mark each one and print no odds.
+- **That "and up" gets the same odds and states as a range to the top face.** Both have to be read
+  as the same expression, in all five rules, and give the same output on generated expressions.
 - **Printing the odds.** The whole output is compared with a model that plays out every roll of
   small pools, written in any order of rules and with ranges, capitals and spaces. Scripts compare
   the built program with Python's fractions, on sums, scores and comparisons of pools of up to 20

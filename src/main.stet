@@ -22,6 +22,10 @@ const exit_lost_output: u8 = 3
 // cd  8d10cs8,9cd10   each roll of those faces scores 2
 // cf  8d10cs8..10cf1  each roll of those faces scores -1
 //
+// After a face, in any rule that takes faces:
+// +   8d10cs8+        that face and every higher one
+// A + before a number or a die adds: 8d10cs8+2 counts only 8s, and 8d10cs8+ + 2 counts 8 and up.
+//
 // Between two expressions:
 // vs  d20+5 vs 15     print the chances that the first is higher, equal or lower
 //

@@ -481,10 +481,10 @@ test "a comparison that's too large is refused, with a limit that's enough" with
   })
 }
 
-test "the help lists every rule and vs, each with an example that works" with scenarios {
+test "the help lists every rule, + and vs, each with an example that works" with scenarios {
   with_tool(() => {
     help = run_command("--help").stdout
-    for name in ["ro", "rr", "e", "kh", "kl", "cs", "cd", "cf", "vs"] {
+    for name in ["ro", "rr", "e", "kh", "kl", "cs", "cd", "cf", "+", "vs"] {
       line = help.lines().first_where(each => each.starts_with("{name} ")) else ""
       (example, _) = line.trim_prefix(name).trim().cut_text("  ")
       expect example.contains(name) and run_command(example).exit_code == 0
