@@ -86,6 +86,7 @@ assert higher_equal_lower("200d6cs5,6 vs 200d6cs5,6") == ((1 - tie) / 2, tie, (1
 
 # These are about the largest of their kinds that the default limit allows.
 assert odds("d4999990cs1") == {0: Fraction(4999989, 4999990), 1: Fraction(1, 4999990)}
+assert odds("d4999990cs2+") == {0: Fraction(1, 4999990), 1: Fraction(4999989, 4999990)}
 assert odds("300d6kh160cs6")[7] == Fraction(comb(300, 7) * 5**293, 6**300)
 assert higher_equal_lower("d2230 vs d2230")[1] == Fraction(1, 2230)
 
@@ -103,8 +104,9 @@ many_terms = "+".join(["d1000"] * 20000)
 many_faces = "d1000000000000rr" + ",".join(map(str, range(30000, 0, -2)))
 odd, even = (",".join(map(str, range(first, 20000, 2))) for first in [1, 2])
 many_scores = f"d1000000000000cs{odd}cf{even}"
+many_open_ends = f"d{2**63 - 1}rr" + ",".join(f"{face}+" for face in range(15000, 1, -1))
 too_large = ["d1666667", "1000000d1000000", "d2e400000", "400d6 vs 400d6", "d2e400000cs2"]
-for expression in too_large + [many_terms, many_faces, many_scores]:
+for expression in too_large + [many_terms, many_faces, many_scores, many_open_ends]:
     result = run(expression, seconds=10)
     assert (result.returncode, result.stdout) == (1, ""), expression[:40]
     assert "states, and the limit is 5,000,000" in result.stderr
