@@ -134,9 +134,9 @@ ends it quietly with 141. If you raise the limit beyond what your memory holds, 
 out of it, and exit with 102.
 
 ## What's proved, and what isn't
-The proofs start from the expression once it has been read, and end with the odds before they're
-printed. They compare those with src/meaning.stet, which says what an expression means by trying
-every face of every roll, and which is the file to read if you want to check what they promise.
+The proofs cover the calculation: from the expression once it has been read, to the odds before
+they're printed. To check what they promise, read src/meaning.stet, which says what an expression
+means by trying every face of every roll.
 
 These are proved, for any expression whose calculation finishes:
 - Each probability is exactly the chance of that total, for sums and for scores, with rerolls
@@ -147,27 +147,32 @@ These are proved, for any expression whose calculation finishes:
   second's is above, at and below zero, and they add up to one. At least is higher plus equal, and
   at most is lower plus equal.
 - Every fraction is in lowest terms.
-- A die's score is worked out from its value, and that's the same as scoring each of its rolls.
-- `rr` is counted as an equal chance for each face that stands, and those are the only chances that
-  fit its rule: that the first roll either stands or starts the die again.
-- A list of faces stands for just the faces in it, however its ranges overlap or are ordered.
-- An expression is refused as too large exactly when its forecast of states is over the limit, and
-  then no counting starts. The partial outcomes in that forecast are as many as the counting goes
-  through, and a refusal carries the number of states that it was refused for. With `vs`, one
-  forecast covers both sides, and a refusal comes before either is counted.
-- Each partial outcome counts as the states that the formula above gives. The bits in it are enough
-  for the number of possible rolls, and at most twice as many as that takes. For this, a die under a
-  keep rule counts as having at least two ways to fall.
+- Each roll of an exploding die scores by its own face.
+- `rr` gives the same odds as rerolling for as long as it takes: an equal chance for each face that
+  stands.
+- Overlapping or reordering the ranges in a list of faces doesn't change which faces it means.
+- An expression is refused as too large exactly when it needs more states than the limit, and then
+  no counting starts. The number of states that a refusal asks for is enough. With `vs`, one limit
+  covers both sides.
+- The states are forecast from just the partial outcomes that the counting goes through, with long
+  numbers weighed by the formula above.
+- The bits in that formula are enough for the number of possible rolls, and at most twice as many as
+  that takes. That number includes every `ro` reroll and extra roll that a die might get, used or
+  not, so `d2e10000` counts as 10,001 bits. A die under a keep rule counts as having at least two
+  ways to fall.
 
 Where the proofs stop:
-- They don't show that a calculation finishes, in time or in memory, or that it never stops at one
-  of the checks below.
+- They don't show that a calculation finishes. Even within the limit, they put no bound on its time
+  or memory.
 - They rely on the claims of Stet's library for long numbers.
+- They don't show that the checks below always pass, and they rely on the first two.
 
-These are also checked on every run, and the program stops without an answer if one fails:
+These are checked on every run, and the program stops without an answer if one fails:
+- Under a keep rule, the ways that were counted add up to the number of possible rolls. So for such
+  a pool, it's this check that makes the probabilities add up to one.
+- The arithmetic that reduces a fraction is sound: no remainder is negative, and both of the
+  fraction's parts are divided exactly.
 - The forecast of partial outcomes equals the number that were really tracked.
-- The ways counted for a keep rule add up to the number of possible rolls.
-- While a fraction is reduced, no remainder is negative, and both of its parts are divided exactly.
 
 The rest is only tested:
 - **Reading the expression,** which includes marking a mistake, refusing a face in two counting
@@ -177,10 +182,12 @@ The rest is only tested:
   mark each one and print no odds.
 - **That "and up" gets the same odds and states as a range to the top face.** Both have to be read
   as the same expression, in all five rules, and give the same output on generated expressions.
-- **Printing the odds.** The whole output is compared with a model that plays out every roll of
-  small pools, written in any order of rules and with ranges, capitals and spaces. Scripts compare
-  the built program with Python's fractions, on sums, scores and comparisons of pools of up to 20
-  dice, and on a few near the limit.
+- **Printing the odds,** which includes splitting the average into a whole part and the rest. The
+  whole output is compared with a model that plays out every roll of small pools, written in any
+  order of rules and with ranges, capitals and spaces. Scripts compare the built program with
+  Python's fractions, on sums, scores and comparisons of pools of up to 20 dice, and on a few near
+  the limit.
+- **Reading `--max-states`, and printing a refusal.**
 - **The exact number of bits** that each roll adds, within the proved bounds, and that a die's
   scores are taken to span no more than is said above.
 - **That an expression within the limit gets its answer,** and that a refusal is quick.
