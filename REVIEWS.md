@@ -1,5 +1,52 @@
 # Reviews
 
+## 2027-01-06, a second review, at 6a898e9
+No new bug was found, and no wrong odds. There are two risks for the owner to decide. The bug and
+the risk in the earlier review, below, are still there.
+
+### For the owner to decide
+1. **The limit that a refusal suggests can mean minutes of silence, where seconds would do.**
+   `dice 100d1000` says to pass `--max-states 4945250901`. With that, it took 450 s, and printed
+   nothing while it counted. A few lines of Python, using running sums, gave the same bytes in 4 s.
+
+   | With the suggested limit | Time | For comparison |
+   |-|-|-|
+   | `100d1000` | 450 s | 4 s in Python |
+   | `100d100kh100` | 89 s | 4 s for `100d100`, which is the same roll |
+   | `d100000 vs d100000` | stopped after 150 s | A tie is plainly 1/100000. |
+
+   It isn't listed as a bug, since the user has to raise the limit a hundredfold or more, the spec
+   leaves the method to the builder, and README.md promises no bound on time. But the refusal
+   gives no hint of the wait. Should it warn of one, or should large plain pools be faster?
+2. **The number after `e` can be mistaken for a face, and the table is believable.** Someone who
+   wants "explode on 9 or 10" may type `8d10cs8+e9`, since the number after `ro` or `cs` is a face.
+   It explodes only on 10, up to nine times, for an average of just under 8/3, where their rule
+   gives 3. README.md and `--help` both say what `e` means, and that such a slip can't be caught is
+   in README.md. Is that enough, or should they say that only the top face can ever explode?
+
+### What was tried
+The earlier review tried the odds and the grammar widely, so this one looked elsewhere. It used the
+program that README.md's `stet release` command builds in a clean clone, except for the options,
+which were tried on `stet build`'s.
+- Long numbers, against Python's fractions, comparing the whole output. All matched.
+  - 150 pools of up to 50,000 dice with `kh1` or `kl1`, whose fractions have up to tens of
+    thousands of digits.
+  - 20,000 sums of unrelated chances, to try the reducing of fractions and its checks.
+  - 400 pools that keep dice and explode up to 40 times, most with rerolls and counting too.
+- Rule 9 of NOTES.md: 3,000 expressions against a build of 2bebd47, from before counting and `vs`.
+  Answers, states and messages were the same. Six large ones took about as long in both.
+- 1,116 random mixes of rules with `vs`, each grown to the default limit. All were answered, and the
+  slowest took 2.3 s. Up to 1.5 MB of arguments were answered or refused in under a second.
+- 37 expressions with the limit set to just what they need. Four were stopped after 150 s, and the
+  rest finished. The times are the first risk above.
+- Output to a pipe, a terminal and a socket, with a reader that waits two minutes, with writes that
+  don't block, and with the program suspended and resumed. Nothing was lost. Ctrl-C and `kill` end
+  it while it's counting or waiting to write. With standard error closed or full, the exit codes
+  are still right.
+- About 50 ways to write or misplace `--max-states`, `--` and `--help`, and about 40 odd texts. None
+  was misread. If `--max-states` is given twice, the last one counts. A color code in an expression
+  is refused, but reaches the terminal unescaped in the message.
+
 ## 2027-01-06, at ef28777
 No wrong odds were found. There's one small bug, and one risk for the owner to decide.
 
