@@ -246,6 +246,25 @@ test "a refusal says when long numbers are the cause" with scenarios {
   })
 }
 
+test "a refusal that suggests over 500,000,000 states warns of the wait" with scenarios {
+  stderr = """
+    dice: this expression needs 4,945,250,901 states, and the limit is 5,000,000
+      A state is a partial outcome that's tracked while the odds are worked out.
+      Use fewer dice, sides or explosions, or pass --max-states 4945250901.
+      That many states may take minutes or much longer, and nothing is printed until the counting ends.
+
+    """
+
+  with_tool(() => {
+    expect run_command("100d1000") == CommandResult { exit_code: 1, stderr }
+    expect run_command("1+1+d166666666").stderr.ends_with("pass --max-states 500000000.\n")
+
+    outcome =
+      run_command(each("d166666667", "100d100kh100", "d100000 vs d100000 --max-states 1000000000"))
+    expect outcome.exit_code == 1 and outcome.stdout == "" and outcome.stderr.contains("minutes")
+  })
+}
+
 test "a reader that goes away ends the tool with 141" with scenarios {
   with_tool(() => {
     process = start_command("2d6")
