@@ -53,6 +53,8 @@ Rules 1 to 4 hold for scores just as they do for sums.
   over even the highest limit.
 - The default limit is 5,000,000 states, though it lets through some huge answers. README.md has to
   warn of those.
+- Whether a refusal warns of the wait goes by the states that are needed, whatever my limit was, and
+  with `vs` too. A refusal that suggests no limit has no warning.
 - Totals that can't come up, such as 6 on `d6e1` or 0 on `d6cs1..6`, still count as states.
 - The default limit has to allow `100d10e2cs8..10cf1`, `20d10e2kh10cs8..10` and
   `200d6cs5,6 vs 200d6cs5,6`, each in about a second or less.

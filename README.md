@@ -128,6 +128,10 @@ takes well under a second. An answer with over a million long fractions takes mu
       A state is a partial outcome that's tracked while the odds are worked out.
       Use fewer dice, sides or explosions, or pass --max-states 118.
 
+**A high limit can mean a long, silent wait.** Nothing is printed until the counting ends, which may
+take minutes or much longer. `100d1000` needs 4,945,250,901 states, and takes several minutes. A
+refusal that suggests a limit above 500,000,000 ends with a line that warns of this.
+
 The exit code is 0 for an answer, 1 for an expression that's too large, 2 for a mistake in the
 expression or the options, and 3 if the output couldn't be written. A closed pipe, as with `| head`,
 ends it quietly with 141. If you raise the limit beyond what your memory holds, the program may run

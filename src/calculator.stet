@@ -20,6 +20,9 @@ import ./whole { Whole }
 // Within this, no list that the counting makes is longer than a list can be.
 const highest_limit = 100_000_000_000_000
 
+// A refusal that suggests a limit above this warns of the wait.
+const highest_limit_without_warning = 500_000_000
+
 pub type StateLimit = Int where 1 <= it <= highest_limit
 pub data TooLarge { needs: Needs, limit: StateLimit }
 
@@ -130,6 +133,12 @@ pub fn TooLarge.explanation(self) -> Text {
   can_raise = states.to_int() is some(count) and count <= highest_limit
   raise = if can_raise { ", or pass --max-states {states}" } else { "" }
   lines.push("Use fewer dice, sides or explosions{raise}.")
+  if can_raise and states.compare(Integer.from_int(highest_limit_without_warning)) > 0 {
+    lines.push(
+      "That many states may take minutes or much longer, and nothing is printed until the counting ends."
+    )
+  }
+
   lines.join("\n  ")
 }
 
