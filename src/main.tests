@@ -94,6 +94,34 @@ fn refusal(message: Str, before: Str, rest: Str) -> CommandResult {
   CommandResult { exit_code: 2, stderr }
 }
 
+test "a color code is shown harmlessly, even after the first mistake" with scenarios {
+  expected = "expected a rule (ro, rr, e, kh, kl, cs, cd or cf), +, - or vs"
+  with_tool(() => {
+    expect run_command("'2d6\u{1b}[8m+1'") == refusal(expected, "2d6", `\x1b[8m+1`)
+    expect run_command("'d0+\u{1b}[1;31m2d6\u{1b}[0m'")
+      == refusal("the number of sides can't be 0", "d", `0+\x1b[1;31m2d6\x1b[0m`)
+  })
+}
+
+test "nothing that's typed comes back as a control character" with scenarios {
+  colors: List<Text> = ["\u{1b}[m", "\u{1b}[8m", "\u{1b}[38;5;196m", "\u{9b}8m"]
+  others: List<Text> = ["\u{1b}", "\u{1b}[2J", "\u{1b}]0;title\u{7}", "\u{8}\r\t\u{7f}", "\u{202e}"]
+  places: List<Text> = [
+    "_", "_2d6", "2d_6", "d0 + _ _", "d6 vs d6_", "-- _", "-_", "--_", "-h_", "--help=_",
+    "d6 --max-states _", "d6 --max-states=_",
+  ]
+
+  with_tool(() => {
+    for code in colors + others {
+      for place in places {
+        outcome = run_command(place.replace("_", "'{code}'"))
+        expect outcome.exit_code == 2 and outcome.stdout == ""
+        expect outcome.stderr.bytes.all(byte => byte is ' '..='~' | '\n')
+      }
+    }
+  })
+}
+
 test "a dash and a digit after any face are marked, whatever else the expression has" (
   sample: Sample,
   spelling: Spelling,
