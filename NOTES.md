@@ -30,6 +30,7 @@ Rules 1 to 4 hold for scores just as they do for sums.
    added, as fast, and for the same number of states.
 10. A list of faces that's written with "and up", as in `8d10cs8+`, gets exactly the same odds, for
     the same number of states, as that list written with a range to the top face.
+11. Nothing that I type reaches my terminal as a control character.
 
 ## Other rules that a user would notice
 - No rounded number is printed, so there are no percentages.
@@ -45,6 +46,8 @@ Rules 1 to 4 hold for scores just as they do for sums.
 - `d10cs3..8+` and `d10cs8 +` are marked after the `+`, as sums that lack a term. `d10cs3+..8` is
   marked at its dots.
 - Only the first mistake is reported, so `0 d6` is marked for having no dice, and not for its space.
+- Where a mistake's message repeats the expression, tabs and line breaks are shown as spaces. Other
+  control characters are spelled out, even in a color code, as in `2d6\x1b[8m+1`.
 - A face that's listed twice in one rule counts once.
 - A number in an expression is at most 9,223,372,036,854,775,807. Totals have no such bound.
 - `--max-states` is from 1 to 100,000,000,000,000, which keeps every list within what Stet allows.

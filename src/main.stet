@@ -2,6 +2,7 @@
 import cli
 import io
 import scan
+import system
 import ./calculator
 import ./expression { Question }
 import ./parser
@@ -56,7 +57,9 @@ fn Options.expression(self) -> Text {
 
 // Only ASCII can come before the first mistake, so its offset is also its column.
 fn describe_mistake(expression: Str, mistake: scan.ParseError) -> Text {
-  "{mistake.message}\n  {expression}\n  {" ".repeat(mistake.offset)}^"
+  // This escapes every control character, where `io.print_error` would let color codes through.
+  shown = system.unquoted_line("  {expression}")
+  "{mistake.message}\n{shown}\n  {" ".repeat(mistake.offset)}^"
 }
 
 fn report_error(exit_code: u8, message: Str) -> u8 {
