@@ -33,4 +33,6 @@ if [ -w /dev/full ]; then
   expect_exit 3 sh -c '"$PROGRAM" 2d6 > /dev/full'
   expect_text err 'the output is incomplete'
   expect_exit 3 sh -c '"$PROGRAM" 2d6 vs 7 > /dev/full'
+  expect_exit 3 sh -c '"$PROGRAM" --help > /dev/full'
+  expect_text err 'the output is incomplete'
 fi
