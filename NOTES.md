@@ -31,6 +31,9 @@ Rules 1 to 4 hold for scores just as they do for sums.
 10. A list of faces that's written with "and up", as in `8d10cs8+`, gets exactly the same odds, for
     the same number of states, as that list written with a range to the top face.
 11. Nothing that I type reaches my terminal as a control character.
+12. Any output that can't be written, including the help, ends with exit code 3, except that a
+    closed pipe ends it quietly. A refusal or a mistake keeps its own code, even if its message
+    can't be written.
 
 ## Other rules that a user would notice
 - No rounded number is printed, so there are no percentages.

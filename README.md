@@ -133,8 +133,9 @@ take minutes or much longer. `100d1000` needs 4,945,250,901 states, and takes se
 refusal that suggests a limit above 500,000,000 ends with a line that warns of this.
 
 The exit code is 0 for an answer, 1 for an expression that's too large, 2 for a mistake in the
-expression or the options, and 3 if the output couldn't be written. A closed pipe, as with `| head`,
-ends it quietly with 141. If you raise the limit beyond what your memory holds, the program may run
+expression or the options, and 3 if the answer or the help couldn't be written. A closed pipe, as
+with `| head`, ends it quietly with 141. A refusal or a mistake keeps its own code, even if its
+message can't be written. If you raise the limit beyond what your memory holds, the program may run
 out of it, and exit with 102.
 
 ## What's proved, and what isn't

@@ -10,6 +10,7 @@ import ./parser
 const exit_too_large: u8 = 1
 const exit_bad_expression: u8 = 2
 const exit_lost_output: u8 = 3
+const exit_closed_pipe: u8 = 141
 
 // Prints the exact probability of each total of a dice expression, such as 2d6+3, and the average.
 //
@@ -67,6 +68,15 @@ fn report_error(exit_code: u8, message: Str) -> u8 {
   exit_code
 }
 
+fn report_lost_output(failure: io.Error) -> u8 {
+  if failure.reason is :closed { return exit_closed_pipe }
+  report_error(exit_lost_output, "the output is incomplete: {failure}")
+}
+
+fn print_help(lines: [LogLine]) {
+  io.with_stdout(print => for line in lines { print("{line}\n") })
+}
+
 fn print_answer(question: Question, limit: calculator.StateLimit) {
   if question.against is some(against) {
     comparison = calculator.compare(question.terms, against, limit)
@@ -78,7 +88,13 @@ fn print_answer(question: Question, limit: calculator.StateLimit) {
 }
 
 fn main() -> u8 {
-  options = cli.read<Options>("dice") catch e { return cli.report(e) }
+  // If cli printed the help and couldn't write it, the exit code would be 101.
+  options = cli.read<Options>("dice", prints_help: false) catch e {
+    if e.reason is not :help { return cli.report(e) }
+    print_help(e.help) catch failure { return report_lost_output(failure) }
+    return 0
+  }
+
   expression = options.expression()
   question = parser.parse(expression) catch e {
     return report_error(exit_bad_expression, describe_mistake(expression, e))
@@ -87,7 +103,7 @@ fn main() -> u8 {
   print_answer(question, options.max_states) catch e {
     return match e {
       calculator.TooLarge(refusal) => report_error(exit_too_large, refusal.explanation())
-      io.Error(reason) => report_error(exit_lost_output, "the output is incomplete: {reason}")
+      io.Error(failure) => report_lost_output(failure)
     }
   }
 
