@@ -538,3 +538,24 @@ test "the help lists every rule, + and vs, each with an example that works" with
     }
   })
 }
+
+test "the number after e is how many times and never a face, and the help says so" with scenarios {
+  stdout = """
+    total  probability
+        0  1/2
+        1  3/8
+        2  3/32
+        3  3/128
+        4  1/128
+    average: 85/128
+
+    """
+
+  with_tool(() => {
+    expect run_command("d4cs3+e3") == CommandResult { stdout }
+
+    help = run_command(each("--help", "-h")).stdout
+    expect help.contains("The number after e is how many times, and never a face.")
+    expect help.contains("Only the top face can explode.")
+  })
+}
