@@ -47,6 +47,9 @@ Faces are numbers and ranges with commas between them, as in `1..3,6`. A pool ca
 rule, one explode rule, one keep rule, and each of `cs`, `cd` and `cf` once. Capitals are fine, and
 so are spaces between the parts, except as below.
 
+**The number after `e` is how many times, and never a face. Only the top face can explode.** So
+`8d10cs8+e9` explodes on 10, up to nine times, and "explode on 9 or 10" can't be written.
+
 A `+` directly after a face means "and up": that face and every higher one, as far as the die's top
 face, even if it explodes. So `8d10cs8+` is `8d10cs8..10`, and `8d12cs8+` is `8d12cs8..12`, with the
 same odds and states. It works anywhere in any list of faces, as in `2d6ro5+,1` or

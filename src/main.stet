@@ -24,6 +24,9 @@ const exit_closed_pipe: u8 = 141
 // cd  8d10cs8,9cd10   each roll of those faces scores 2
 // cf  8d10cs8..10cf1  each roll of those faces scores -1
 //
+// The number after e is how many times, and never a face. Only the top face can explode.
+// So 8d10cs8+e9 explodes on 10, up to nine times, and "explode on 9 or 10" can't be written.
+//
 // After a face, in any rule that takes faces:
 // +   8d10cs8+        that face and every higher one
 // A + before a number or a die adds: 8d10cs8+2 counts only 8s, and 8d10cs8+ + 2 counts 8 and up.
