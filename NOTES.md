@@ -1,11 +1,7 @@
 # Notes
 
 ## Open questions about the spec
-- Should `2d6ro5+2` and `8d10cs8+2` be refused as likely slips? The ticket for "and up" gives that
-  meaning to a `+` directly after a face, but these already add 2, and rule 9 keeps the first one's
-  answer. So in all five rules, a `+` still adds if a number or a die comes next, even after a
-  space: `8d10cs8+2` counts only the 8s, and `8d10cs8+ + 2` counts 8 and up. Someone who meant the
-  second isn't warned, but refusing these would take an exception to rule 9.
+None.
 
 ## Rules that must always hold
 Rules 1 to 4 hold for scores just as they do for sums.

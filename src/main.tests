@@ -432,6 +432,21 @@ test "and up gets the same odds as a range to the top face, for the same number 
   })
 }
 
+test "a plus after a face adds if a number follows, with or without a space" with scenarios {
+  stdout = """
+    total  probability
+        2  9/16
+        3  3/8
+        4  1/16
+    average: 5/2 = 2 + 1/2
+
+    """
+
+  with_tool(() => {
+    expect run_command(each("2d4cs3+2", "2d4cs3+ 2")) == CommandResult { stdout }
+  })
+}
+
 test "a mistake with and up is marked, and no odds are printed" with scenarios {
   with_tool(() => {
     expect run_command("d6cs7+") == refusal("a d6 has no face 7", "d6cs", "7+")
