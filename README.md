@@ -195,7 +195,11 @@ The rest is only tested:
   order of rules and with ranges, capitals and spaces. Scripts compare the built program with
   Python's fractions, on sums, scores and comparisons of pools of up to 20 dice, and on a few near
   the limit.
-- **Reading `--max-states`, and printing a refusal.**
+- **Reading `--max-states`, and printing a refusal,** which includes when it warns of the wait.
+- **That nothing you type reaches your terminal as a control character.** Color codes and other
+  control characters are put in several places in the expression and the options.
+- **The exit codes when something can't be written.** A script tries answers, the help, refusals and
+  mistakes with each stream full, closed, cut short or piped to nobody.
 - **The exact number of bits** that each roll adds, within the proved bounds, and that a die's
   scores are taken to span no more than is said above.
 - **That an expression within the limit gets its answer,** and that a refusal is quick.
