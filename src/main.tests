@@ -4,6 +4,18 @@ import ./model { Contest, Sample, Spelling }
 
 fn with_tool(scene: fn()) { scenarios.run(main, autostart: false, scene) }
 
+// What the command gives for a mistake that comes just after `before`.
+fn mistake(message: Str, before: Str, rest: Str) -> CommandResult {
+  shown = before.trim_start()
+  stderr = "dice: {message}\n  {shown}{rest}\n  {" ".repeat(shown.size)}^\n"
+  CommandResult { exit_code: 2, stderr }
+}
+
+const dash_slip =
+  `a range of faces is written with "..", and to subtract, put a space before the dash`
+
+const space_slip = "remove the space to roll that many dice, or put + or - between the two"
+
 test "it prints each total with its probability, and the average" with scenarios {
   stdout = """
     total  probability
@@ -56,6 +68,7 @@ test "totals go past 64 bits" with scenarios {
   })
 }
 
+// Only this test spells out how a mistake is laid out. The others use `mistake`.
 test "a mistake is marked, and no odds are printed" with scenarios {
   stderr = """
     dice: expected the number of sides
@@ -71,35 +84,21 @@ test "a mistake is marked, and no odds are printed" with scenarios {
   })
 }
 
-test "a range of faces that's written with a dash is refused" with scenarios {
-  stderr = """
-    dice: a range of faces is written with "..", and to subtract, put a space before the dash
-      2d6ro1-2
-            ^
-
-    """
-
+test "a range of faces that's written with a dash is a mistake" with scenarios {
   with_tool(() => {
-    expect run_command("2d6ro1-2") == CommandResult { exit_code: 2, stderr }
+    expect run_command("2d6ro1-2") == mistake(dash_slip, "2d6ro1", "-2")
 
     outcome = run_command(each("d20rr1-4", "4d6ro1,2-3kh3", "2d6ro1-1d4", "3 + 4D6RR1,2-3KH3"))
     expect outcome.exit_code == 2 and outcome.stdout == "" and outcome.stderr.contains("range")
   })
 }
 
-// What the command gives for a mistake that comes just after `before`.
-fn refusal(message: Str, before: Str, rest: Str) -> CommandResult {
-  shown = before.trim_start()
-  stderr = "dice: {message}\n  {shown}{rest}\n  {" ".repeat(shown.size)}^\n"
-  CommandResult { exit_code: 2, stderr }
-}
-
 test "a color code is shown harmlessly, even after the first mistake" with scenarios {
   expected = "expected a rule (ro, rr, e, kh, kl, cs, cd or cf), +, - or vs"
   with_tool(() => {
-    expect run_command("'2d6\u{1b}[8m+1'") == refusal(expected, "2d6", `\x1b[8m+1`)
+    expect run_command("'2d6\u{1b}[8m+1'") == mistake(expected, "2d6", `\x1b[8m+1`)
     expect run_command("'d0+\u{1b}[1;31m2d6\u{1b}[0m'")
-      == refusal("the number of sides can't be 0", "d", `0+\x1b[1;31m2d6\x1b[0m`)
+      == mistake("the number of sides can't be 0", "d", `0+\x1b[1;31m2d6\x1b[0m`)
   })
 }
 
@@ -127,11 +126,10 @@ test "a dash and a digit after any face are marked, whatever else the expression
   spelling: Spelling,
   number: u8,
 ) with scenarios {
-  message = `a range of faces is written with "..", and to subtract, put a space before the dash`
   with_tool(() => {
     for (before, after) in sample.cuts_after_faces(spelling) {
       rest = "-{number}{after}"
-      expect run_command(before + rest) == refusal(message, before, rest)
+      expect run_command(before + rest) == mistake(dash_slip, before, rest)
     }
   })
 }
@@ -181,16 +179,9 @@ test "a dash subtracts after a space, before a die or after another rule" with s
   })
 }
 
-test "a space between a number of dice and its d is refused" with scenarios {
-  stderr = """
-    dice: remove the space to roll that many dice, or put + or - between the two
-      d20 + 5 d6
-              ^
-
-    """
-
+test "a space between a number of dice and its d is a mistake" with scenarios {
   with_tool(() => {
-    expect run_command("d20 + 5 d6") == CommandResult { exit_code: 2, stderr }
+    expect run_command("d20 + 5 d6") == mistake(space_slip, "d20 + 5 ", "d6")
 
     outcome = run_command(each("2 D4", "'2 D4'", "5 --max-states 999 d6"))
     expect outcome.exit_code == 2 and outcome.stdout == "" and outcome.stderr.contains("space")
@@ -201,10 +192,9 @@ test "a space after any number of dice is marked, whatever else the expression h
   sample: Sample,
   spelling: Spelling,
 ) with scenarios {
-  message = "remove the space to roll that many dice, or put + or - between the two"
   with_tool(() => {
     for (before, after) in sample.cuts_after_counts(spelling) {
-      marked = refusal(message, "{before} ", after)
+      marked = mistake(space_slip, "{before} ", after)
       expect run_command("{before} {after}") == marked
       expect run_command("'{before}\t\n{after}'") == marked
     }
@@ -229,16 +219,10 @@ test "spaces may go between any other parts" with scenarios {
 }
 
 test "two dashes may come before the expression, but are a mistake inside it" with scenarios {
-  stderr = """
-    dice: expected dice such as 2d6, or a number
-      5 -- d6
-         ^
-
-    """
-
+  marked = mistake("expected dice such as 2d6, or a number", "5 -", "- d6")
   with_tool(() => {
-    expect run_command("5 -- d6") == CommandResult { exit_code: 2, stderr }
-    expect run_command("-- 5 -- d6") == CommandResult { exit_code: 2, stderr }
+    expect run_command("5 -- d6") == marked
+    expect run_command("-- 5 -- d6") == marked
     expect run_command("-- 5 - d6") == run_command("5-d6")
     expect run_command("--max-states 99 -- -d6") == run_command("0-d6")
     expect run_command(each("2d6 --", "2d6 -- -1", "--", "-- -- d6")).exit_code == 2
@@ -358,10 +342,10 @@ test "a pool with counting rules is worth its score" with scenarios {
   })
 }
 
-test "a face in two counting rules is refused" with scenarios {
+test "a face in two counting rules is a mistake" with scenarios {
   with_tool(() => {
     expect run_command("5d10cs7..10cd10")
-      == refusal("face 10 is already counted by an earlier rule", "5d10cs7..10", "cd10")
+      == mistake("face 10 is already counted by an earlier rule", "5d10cs7..10", "cd10")
   })
 }
 
@@ -449,12 +433,12 @@ test "a plus after a face adds if a number follows, with or without a space" wit
 
 test "a mistake with and up is marked, and no odds are printed" with scenarios {
   with_tool(() => {
-    expect run_command("d6cs7+") == refusal("a d6 has no face 7", "d6cs", "7+")
-    expect run_command("d6rr1+") == refusal("rerolling every face would never end", "d6rr", "1+")
+    expect run_command("d6cs7+") == mistake("a d6 has no face 7", "d6cs", "7+")
+    expect run_command("d6rr1+") == mistake("rerolling every face would never end", "d6rr", "1+")
     expect run_command("5d10cs7+cd10")
-      == refusal("face 10 is already counted by an earlier rule", "5d10cs7+", "cd10")
+      == mistake("face 10 is already counted by an earlier rule", "5d10cs7+", "cd10")
     expect run_command("d10cs3..8+")
-      == refusal("expected dice such as 2d6, or a number", "d10cs3..8+", "")
+      == mistake("expected dice such as 2d6, or a number", "d10cs3..8+", "")
   })
 }
 
@@ -510,26 +494,23 @@ test "a slip anywhere on either side of vs is marked in the whole line" (
   sample: Sample,
   spelling: Spelling,
 ) with scenarios {
-  dash = `a range of faces is written with "..", and to subtract, put a space before the dash`
-  space = "remove the space to roll that many dice, or put + or - between the two"
   (start, end) = each(("d6 vs", ""), ("", " vs 0d6"))
   with_tool(() => {
     for (before, after) in sample.cuts_after_faces(spelling) {
       rest = "-2{after}{end}"
-      expect run_command(start + before + rest) == refusal(dash, start + before, rest)
+      expect run_command(start + before + rest) == mistake(dash_slip, start + before, rest)
     }
 
     for (before, after) in sample.cuts_after_counts(spelling) {
       expect run_command("{start}{before} {after}{end}")
-        == refusal(space, "{start}{before} ", after + end)
+        == mistake(space_slip, "{start}{before} ", after + end)
     }
   })
 }
 
 test "a slip on the second side is marked in the whole line" with scenarios {
-  message = `a range of faces is written with "..", and to subtract, put a space before the dash`
   with_tool(() => {
-    expect run_command("d6 vs 8d10cs8-10") == refusal(message, "d6 vs 8d10cs8", "-10")
+    expect run_command("d6 vs 8d10cs8-10") == mistake(dash_slip, "d6 vs 8d10cs8", "-10")
   })
 }
 

@@ -7,7 +7,8 @@ import signal
 import subprocess
 
 ANSWERS = ["2d6", "d20000", "2d6 vs 7", "--help", "-h", "2d6 --help"]
-REFUSALS = {"100d1000": 1, "400d6 vs 400d6": 1, "d0": 2, "d6 --max-states 0": 2, "": 2}
+REFUSALS = {"100d1000": 1, "400d6 vs 400d6": 1}
+MISTAKES = {"d0": 2, "d6 --max-states 0": 2, "": 2}
 
 
 # Each of these spoils a file descriptor in the child, just before the program starts.
@@ -73,7 +74,7 @@ for arguments in ANSWERS:
     for fault in LOSSES + PIPES:
         expect(arguments, fault, [STDERR], 0)
 
-for arguments, code in REFUSALS.items():
+for arguments, code in (REFUSALS | MISTAKES).items():
     for fault in LOSSES + PIPES:
         expect(arguments, fault, [STDOUT], code, "dice: ")
         expect(arguments, fault, [STDERR], code)
