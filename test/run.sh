@@ -1,5 +1,6 @@
 #!/bin/sh
 # Tests the output and exit codes of the built program, $PROGRAM. It runs in an empty folder.
+# Output that can't be written is tested in streams.py.
 set -eu
 
 # Runs a command, saves what it prints in the files out and err, and checks its exit code.
@@ -27,12 +28,3 @@ printf '%s\n' 'dice: expected dice such as 2d6, or a number' '  2d6 + \x1b' '   
 
 expect_exit 0 "$PROGRAM" --help
 expect_text out usage
-
-# Output that can't be written isn't a success.
-if [ -w /dev/full ]; then
-  expect_exit 3 sh -c '"$PROGRAM" 2d6 > /dev/full'
-  expect_text err 'the output is incomplete'
-  expect_exit 3 sh -c '"$PROGRAM" 2d6 vs 7 > /dev/full'
-  expect_exit 3 sh -c '"$PROGRAM" --help > /dev/full'
-  expect_text err 'the output is incomplete'
-fi
