@@ -2,7 +2,7 @@
 import server/scenarios { CommandResult, run_command, start_command }
 import ./model { Contest, Sample, Spelling }
 
-fn with_tool(scene: fn()) { scenarios.run(main, autostart: false, scene) }
+pub fn with_tool(scene: fn()) { scenarios.run(main, autostart: false, scene) }
 
 // What the command gives for a mistake that comes just after `before`.
 fn mistake(message: Str, before: Str, rest: Str) -> CommandResult {
@@ -15,58 +15,6 @@ const dash_slip =
   `a range of faces is written with "..", and to subtract, put a space before the dash`
 
 const space_slip = "remove the space to roll that many dice, or put + or - between the two"
-
-test "it prints each total with its probability, and the average" with scenarios {
-  stdout = """
-    total  probability
-        3  1/9
-        4  2/9
-        5  1/3
-        6  2/9
-        7  1/9
-    average: 5
-
-    """
-
-  with_tool(() => {
-    expect run_command("2d3+1") == CommandResult { stdout }
-    expect run_command("2d3 + 1") == CommandResult { stdout }
-    expect run_command("-d3 -d3 +9") == CommandResult { stdout }
-  })
-}
-
-// The answers come from listing all 6^8 rolls of four dice and their rerolls.
-test "four dice, with ones rerolled once and the best three kept" with scenarios {
-  with_tool(() => {
-    lines = run_command("4d6ro1kh3").stdout.lines().map(line => "{line}")
-    expect lines.size == 18
-    expect lines[13] == "   15  232211/1679616"
-    expect lines[17] == "average: 22283789/1679616 = 13 + 448781/1679616"
-  })
-}
-
-test "however it's written, the output matches a model that plays out every roll" (
-  sample: Sample,
-  spelling: Spelling,
-) with scenarios {
-  with_tool(() => {
-    expect run_command(sample.text(spelling)) == CommandResult { stdout: sample.report() }
-  })
-}
-
-test "totals go past 64 bits" with scenarios {
-  stdout = """
-                   total  probability
-    18446744073709551615  1/2
-    18446744073709551616  1/2
-    average: 36893488147419103231/2 = 18446744073709551615 + 1/2
-
-    """
-
-  with_tool(() => {
-    expect run_command("9223372036854775807 + 9223372036854775807 + d2") == CommandResult { stdout }
-  })
-}
 
 // Only this test spells out how a mistake is laid out. The others use `mistake`.
 test "a mistake is marked, and no odds are printed" with scenarios {
@@ -229,116 +177,11 @@ test "two dashes may come before the expression, but are a mistake inside it" wi
   })
 }
 
-test "an expression is refused only if it needs more states than the limit" with scenarios {
-  stderr = """
-    dice: this expression needs 59 states, and the limit is 58
-      A state is a partial outcome that's tracked while the odds are worked out.
-      Use fewer dice, sides or explosions, or pass --max-states 59.
-
-    """
-
-  with_tool(() => {
-    expect run_command("2d6 --max-states 58") == CommandResult { exit_code: 1, stderr }
-    expect run_command("2d6 --max-states 59") == run_command("2d6")
-    expect run_command("2d6 --max-states 0").exit_code == 2
-  })
-}
-
-test "a refusal says when long numbers are the cause" with scenarios {
-  stderr = """
-    dice: this expression needs 162,000,000,000,000 states, and the limit is 5,000,000
-      A state is a partial outcome that's tracked while the odds are worked out.
-      Here each one counts as 9,000,000,000,000, since its numbers may have 3,000,000,000 bits.
-      Use fewer dice, sides or explosions.
-
-    """
-
-  with_tool(() => {
-    expect run_command("1000000000d6kh1") == CommandResult { exit_code: 1, stderr }
-  })
-}
-
-test "a refusal that suggests over 500,000,000 states warns of the wait" with scenarios {
-  stderr = """
-    dice: this expression needs 4,945,250,901 states, and the limit is 5,000,000
-      A state is a partial outcome that's tracked while the odds are worked out.
-      Use fewer dice, sides or explosions, or pass --max-states 4945250901.
-      That many states may take minutes or much longer, and nothing is printed until the counting ends.
-
-    """
-
-  with_tool(() => {
-    expect run_command("100d1000") == CommandResult { exit_code: 1, stderr }
-    expect run_command("1+1+d166666666").stderr.ends_with("pass --max-states 500000000.\n")
-
-    outcome =
-      run_command(each("d166666667", "100d100kh100", "d100000 vs d100000 --max-states 1000000000"))
-    expect outcome.exit_code == 1 and outcome.stdout == "" and outcome.stderr.contains("minutes")
-  })
-}
-
 test "a reader that goes away ends the tool with 141" with scenarios {
   with_tool(() => {
     process = start_command("2d6")
     process.close_output()
     expect process.wait_for_exit(1m) == 141
-  })
-}
-
-test "rolls that can't happen don't count as long numbers" with scenarios {
-  with_tool(() => {
-    expect run_command("2000d1 + d20 --max-states 3000") == run_command("2000 + d20")
-    expect run_command("d1e2000 --max-states 7000") == run_command("2001")
-    expect run_command("1000d4rr3..4kh2 --max-states 30") == run_command("1000d2kh2")
-  })
-}
-
-test "a pool with counting rules is worth its score" with scenarios {
-  exploding = """
-    total  probability
-       -2  1/100
-       -1  61/500
-        0  4243/10000
-        1  16181/50000
-        2  100441/1000000
-        3  1077/62500
-        4  1121/500000
-        5  39/250000
-        6  9/1000000
-    average: 111/250
-
-    """
-
-  every_rule = """
-    total  probability
-       -2  575/4096
-       -1  15/4096
-        0  3379/16384
-        1  675/8192
-        2  46015/262144
-        3  36015/262144
-        4  9895/131072
-        5  11925/131072
-        6  10775/262144
-        7  7725/262144
-        8  2275/131072
-    average: 250325/131072 = 1 + 119253/131072
-
-    """
-
-  subtracted = """
-    total  probability
-       -3  1/9
-       -1  4/9
-        1  4/9
-    average: -1/3
-
-    """
-
-  with_tool(() => {
-    expect run_command("2d10e2cs8..10cf1") == CommandResult { stdout: exploding }
-    expect run_command("'3D4 CF3 KH2 CD4 E1 RO1 CS2,2'") == CommandResult { stdout: every_rule }
-    expect run_command("1 - 2d6cd5,6") == CommandResult { stdout: subtracted }
   })
 }
 
@@ -442,54 +285,6 @@ test "a mistake with and up is marked, and no odds are printed" with scenarios {
   })
 }
 
-test "vs prints how the first side compares with the second" with scenarios {
-  check = """
-    outcome   probability
-    higher    1/2
-    equal     1/20
-    lower     9/20
-    at least  11/20
-    at most   1/2
-
-    """
-
-  ability = """
-    outcome   probability
-    higher    323449/1679616
-    equal     232211/1679616
-    lower     3469/5184
-    at least  1715/5184
-    at most   1356167/1679616
-
-    """
-
-  never_lower = """
-    outcome   probability
-    higher    23/27
-    equal     4/27
-    lower     0
-    at least  1
-    at most   4/27
-
-    """
-
-  with_tool(() => {
-    expect run_command("d20+5 vs 15") == CommandResult { stdout: check }
-    expect run_command("4d6ro1kh3 vs 15") == CommandResult { stdout: ability }
-    expect run_command("3d6cs5,6+2VS-d2+3") == CommandResult { stdout: never_lower }
-    expect run_command("-15 vs -d20 -5") == CommandResult { stdout: check }
-  })
-}
-
-test "however it's written, a comparison matches a model that plays out every roll" (
-  contest: Contest,
-  spelling: Spelling,
-) with scenarios {
-  with_tool(() => {
-    expect run_command(contest.text(spelling)) == CommandResult { stdout: contest.report() }
-  })
-}
-
 test "a slip anywhere on either side of vs is marked in the whole line" (
   sample: Sample,
   spelling: Spelling,
@@ -511,16 +306,6 @@ test "a slip anywhere on either side of vs is marked in the whole line" (
 test "a slip on the second side is marked in the whole line" with scenarios {
   with_tool(() => {
     expect run_command("d6 vs 8d10cs8-10") == mistake(dash_slip, "d6 vs 8d10cs8", "-10")
-  })
-}
-
-test "a comparison that's too large is refused, with a limit that's enough" with scenarios {
-  with_tool(() => {
-    outcome = run_command("400d6 vs 1000000d10cs8..10")
-    expect outcome.exit_code == 1 and outcome.stdout == "" and outcome.stderr.contains("states")
-
-    expect run_command("2d6 vs 2d6 --max-states 227").stderr.contains("pass --max-states 228.")
-    expect run_command("2d6 vs 2d6 --max-states 228").exit_code == 0
   })
 }
 
