@@ -24,12 +24,46 @@ test "it prints each total with its probability, and the average" with scenarios
 
 // The answers come from listing all 6^8 rolls of four dice and their rerolls.
 test "four dice, with ones rerolled once and the best three kept" with scenarios {
-  with_tool(() => {
-    lines = run_command("4d6ro1kh3").stdout.lines().map(line => "{line}")
-    expect lines.size == 18
-    expect lines[13] == "   15  232211/1679616"
-    expect lines[17] == "average: 22283789/1679616 = 13 + 448781/1679616"
-  })
+  stdout = """
+    total  probability
+        3  1/1679616
+        4  7/419904
+        5  161/839808
+        6  1463/559872
+        7  7315/839808
+        8  16723/839808
+        9  65611/1679616
+       10  56497/839808
+       11  41209/419904
+       12  216335/1679616
+       13  62671/419904
+       14  32585/209952
+       15  232211/1679616
+       16  88151/839808
+       17  5831/93312
+       18  14063/559872
+    average: 22283789/1679616 = 13 + 448781/1679616
+
+    """
+
+  with_tool(() => { expect run_command("4d6ro1kh3") == CommandResult { stdout } })
+}
+
+test "a subtracted die that explodes keeps the gaps in its totals" with scenarios {
+  stdout = """
+    total  probability
+       -9  1/27
+       -8  1/27
+       -7  1/27
+       -5  1/9
+       -4  1/9
+       -2  1/3
+       -1  1/3
+    average: -26/9 = -2 - 8/9
+
+    """
+
+  with_tool(() => { expect run_command("-- -d3e2") == CommandResult { stdout } })
 }
 
 test "totals go past 64 bits" with scenarios {
@@ -43,6 +77,22 @@ test "totals go past 64 bits" with scenarios {
 
   with_tool(() => {
     expect run_command("9223372036854775807 + 9223372036854775807 + d2") == CommandResult { stdout }
+  })
+}
+
+test "negative totals go past 64 bits too" with scenarios {
+  stdout = """
+                    total  probability
+    -18446744073709551617  1/9
+    -18446744073709551616  1/3
+    -18446744073709551615  5/9
+    average: -166020696663385964540/9 = -18446744073709551615 - 5/9
+
+    """
+
+  with_tool(() => {
+    expect run_command("'-9223372036854775807 - 9223372036854775807 - 2d3kl1'")
+      == CommandResult { stdout }
   })
 }
 
@@ -92,6 +142,27 @@ test "a pool with counting rules is worth its score" with scenarios {
     expect run_command("2d10e2cs8..10cf1") == CommandResult { stdout: exploding }
     expect run_command("'3D4 CF3 KH2 CD4 E1 RO1 CS2,2'") == CommandResult { stdout: every_rule }
     expect run_command("1 - 2d6cd5,6") == CommandResult { stdout: subtracted }
+  })
+}
+
+test "the lowest dice are kept by their sums, even if the top face scores -1" with scenarios {
+  stdout = """
+    total  probability
+       -4  1/4096
+       -3  3/4096
+       -2  25/4096
+       -1  57/2048
+        0  203/1024
+        1  1149/4096
+        2  281/1024
+        3  153/1024
+        4  1/16
+    average: 95/64 = 1 + 31/64
+
+    """
+
+  with_tool(() => {
+    expect run_command("3d4e1kl2cs2cd3cf4") == CommandResult { stdout }
   })
 }
 

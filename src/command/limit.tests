@@ -17,6 +17,15 @@ test "an expression is refused only if it needs more states than the limit" with
   })
 }
 
+test "a pool that keeps dice is answered at the limit that its refusal suggests" with scenarios {
+  with_tool(() => {
+    outcome = run_command("4d6ro1kh3 --max-states 117")
+    expect outcome.exit_code == 1 and outcome.stdout == ""
+    expect outcome.stderr.ends_with("pass --max-states 118.\n")
+    expect run_command("4d6ro1kh3 --max-states 118") == run_command("4d6ro1kh3")
+  })
+}
+
 test "a comparison that's too large is refused, with a limit that's enough" with scenarios {
   with_tool(() => {
     outcome = run_command("400d6 vs 1000000d10cs8..10")

@@ -32,6 +32,15 @@ test "a face in two counting rules is a mistake" with scenarios {
   })
 }
 
+test "of two mistakes in or after a list of faces, the first is marked" with scenarios {
+  with_tool(() => {
+    expect run_command("d6rr1..6-2")
+      == mistake("rerolling every face would never end", "d6rr", "1..6-2")
+    expect run_command("d6cs6cd6,7")
+      == mistake("face 6 is already counted by an earlier rule", "d6cs6", "cd6,7")
+  })
+}
+
 test "a range of faces that's written with a dash is a mistake" with scenarios {
   with_tool(() => {
     expect run_command("2d6ro1-2") == mistake(dash_slip, "2d6ro1", "-2")
