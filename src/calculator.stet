@@ -6,6 +6,7 @@ import ./comparison { Comparison, totals_below }
 import ./die { tally_die }
 import ./expression { Die, End, Keep, Pool, Term }
 import ./keep { best_first, hands_making, indexes_of, keep_highest, keep_lowest, keep_scores }
+import ./limit { StateLimit, TooLarge }
 import ./meaning {
   all_die_ways, all_ways, die_ways, inserted, pool_bound, pool_ways, total_of, total_bound, worth,
   ranked, signed, top_value, ways_to_be_higher, ways_to_be_lower, ways_to_lead, ways_to_finish,
@@ -16,15 +17,6 @@ import ./scores { Scores, is_grouped, points_at, ways_for_points }
 import ./states { Needs, die_spread, outcomes_in, outcomes_in_pool, sum_totals }
 import ./tally { Meter, Tally, no_pairs_outside, pairs_making, picks_making, sum_of, ways_at }
 import ./whole { Whole }
-
-// Within this, no list that the counting makes is longer than a list can be.
-const highest_limit = 100_000_000_000_000
-
-// A refusal that suggests a limit above this warns of the wait.
-const highest_limit_without_warning = 500_000_000
-
-pub type StateLimit = Int where 1 <= it <= highest_limit
-pub data TooLarge { needs: Needs, limit: StateLimit }
 
 pub fn calculate(terms: [Term], limit: StateLimit) -> Odds {
   spec is_too_large = Needs.of(terms).states().value() > limit
@@ -115,34 +107,6 @@ fn tally_within(terms: [Term], limit: StateLimit) -> Tally {
   if needs.outcomes.to_int() != meter.outcomes { panic("the forecast of states was wrong") }
   tally
 }
-
-pub fn TooLarge.explanation(self) -> Text {
-  states = @needs.states()
-  var lines: List<Text> = [
-    "this expression needs {with_commas(states)} states, and the limit is {@limit.with_commas()}",
-    "A state is a partial outcome that's tracked while the odds are worked out.",
-  ]
-
-  if states != @needs.outcomes {
-    weight = with_commas(@needs.states_per_outcome())
-    lines.push(
-      "Here each one counts as {weight}, since its numbers may have {with_commas(@needs.bits)} bits."
-    )
-  }
-
-  can_raise = states.to_int() is some(count) and count <= highest_limit
-  raise = if can_raise { ", or pass --max-states {states}" } else { "" }
-  lines.push("Use fewer dice, sides or explosions{raise}.")
-  if can_raise and states.compare(Integer.from_int(highest_limit_without_warning)) > 0 {
-    lines.push(
-      "That many states may take minutes or much longer, and nothing is printed until the counting ends."
-    )
-  }
-
-  lines.join("\n  ")
-}
-
-fn with_commas(number: Integer) -> Text { number.decimal().with_commas() }
 
 fn tally_terms(terms: [Term], edit meter: Meter) -> Tally {
   claim counts_terms(result, terms) and sum_of(result.ways) == all_ways(terms)

@@ -5,6 +5,7 @@ import scan
 import system
 import ./calculator
 import ./expression { Question }
+import ./limit { StateLimit, TooLarge }
 import ./parser
 
 const exit_too_large: u8 = 1
@@ -37,7 +38,7 @@ const exit_closed_pipe: u8 = 141
 // Options:
 data Options {
   words: Words,
-  max_states: calculator.StateLimit = 5_000_000,  // refuse an expression that needs more states
+  max_states: StateLimit = 5_000_000,  // refuse an expression that needs more states
 }
 
 type Words = List<cli.AnyText> where it.size > 0
@@ -80,7 +81,7 @@ fn print_help(lines: [LogLine]) {
   io.with_stdout(print => for line in lines { print("{line}\n") })
 }
 
-fn print_answer(question: Question, limit: calculator.StateLimit) {
+fn print_answer(question: Question, limit: StateLimit) {
   if question.against is some(against) {
     comparison = calculator.compare(question.terms, against, limit)
     io.with_stdout(print => comparison.write(print))
@@ -105,7 +106,7 @@ fn main() -> u8 {
 
   print_answer(question, options.max_states) catch e {
     return match e {
-      calculator.TooLarge(refusal) => report_error(exit_too_large, refusal.explanation())
+      TooLarge(refusal) => report_error(exit_too_large, refusal.explanation())
       io.Error(failure) => report_lost_output(failure)
     }
   }
