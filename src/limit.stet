@@ -11,7 +11,9 @@ const highest_limit_without_warning = 500_000_000
 pub type StateLimit = Int where 1 <= it <= highest_limit
 pub data TooLarge { needs: Needs, limit: StateLimit }
 
-pub fn TooLarge.explanation(self) -> Text {
+pub fn TooLarge.explanation(self) -> Text { (@reasons() + @advice()).join("\n  ") }
+
+fn TooLarge.reasons(self) -> List<Text> {
   states = @needs.states()
   var lines: List<Text> = [
     "this expression needs {with_commas(states)} states, and the limit is {@limit.with_commas()}",
@@ -25,16 +27,22 @@ pub fn TooLarge.explanation(self) -> Text {
     )
   }
 
-  can_raise = states.to_int() is some(count) and count <= highest_limit
-  raise = if can_raise { ", or pass --max-states {states}" } else { "" }
-  lines.push("Use fewer dice, sides or explosions{raise}.")
-  if can_raise and states.compare(Integer.from_int(highest_limit_without_warning)) > 0 {
-    lines.push(
-      "That many states may take minutes or much longer, and nothing is printed until the counting ends."
-    )
-  }
-
-  lines.join("\n  ")
+  lines
 }
+
+fn TooLarge.advice(self) -> List<Text> {
+  shrink = "Use fewer dice, sides or explosions"
+  suggested = @suggested_limit() else return ["{shrink}."]
+  shrink_or_raise = "{shrink}, or pass --max-states {suggested}."
+  if suggested <= highest_limit_without_warning { return [shrink_or_raise] }
+
+  [
+    shrink_or_raise,
+    "That many states may take minutes or much longer, and nothing is printed until the counting ends.",
+  ]
+}
+
+// The lowest limit that's enough, or none if even the highest isn't.
+fn TooLarge.suggested_limit(self) -> StateLimit? { StateLimit.of(try @needs.states().to_int()) }
 
 fn with_commas(number: Integer) -> Text { number.decimal().with_commas() }
