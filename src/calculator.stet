@@ -5,7 +5,7 @@ import big { Integer, Nat }
 import ./comparison { Comparison, totals_below }
 import ./die { tally_die }
 import ./expression { Die, End, Keep, Pool, Term }
-import ./keep { best_first, hands_making, indexes_of, keep_highest, keep_lowest, keep_scores }
+import ./keep { best_first, hands_making, indexes_of, keep_scores, keep_sum }
 import ./limit { StateLimit, TooLarge }
 import ./meaning {
   all_die_ways, all_ways, die_ways, inserted, pool_bound, pool_ways, total_of, total_bound, worth,
@@ -164,8 +164,7 @@ fn tally_sum(pool: Pool, die: Tally, edit meter: Meter) -> Tally {
 
   sum = match pool.keep {
     none => die.repeated(pool.count, edit meter)
-    some(Keep { end: :highest, count }) => keep_highest(die, pool.count, count, edit meter)
-    some(Keep { end: :lowest, count }) => keep_lowest(die, pool.count, count, edit meter)
+    some(keep) => keep_sum(die, pool.count, keep, edit meter)
   }
 
   prove every total: Whole {

@@ -3,7 +3,8 @@
 // The count goes through a die's values from the lowest up, and decides how many of the dice show
 // each one. The first dice to be placed are the ones that are kept, so a partial outcome is just
 // how many dice are placed and their total. Once enough are placed, the rest may show anything
-// higher. What a kept die adds to the total, its points, may be its value or its score.
+// higher. To keep the highest dice, it's given the values in reverse order. What a kept die adds to
+// the total, its points, may be its value or its score.
 part proofs/keep_rows, proofs/keep_step
 
 import big { Integer, Nat }
@@ -58,44 +59,40 @@ spec fn outcomes_within(most: [Int], kept: Int) -> Int {
   most.sum(each => outcomes_in_last_rows(each, kept, kept))
 }
 
-// The sum of the highest `kept` of `count` dice.
-pub fn keep_highest(die: Tally, count: Int, kept: Int, edit meter: Meter) -> Tally {
-  require 1 <= kept <= count
-  claim meter.outcomes == old meter.outcomes + outcomes_to_keep(die.ways.size, kept)
-  claim sum_of(result.ways) == big.power(sum_of(die.ways), count)
-  claim result.lowest.value() == kept * die.lowest.value()
-  claim result.ways.size == kept * (die.ways.size - 1) + 1
-
-  // With the values in reverse order, the highest dice are the lowest.
-  spec highest = kept * (die.lowest.value() + die.ways.size - 1)
-  claim every below: Whole {
-    result.ways_to_roll(highest - below.value)
-      == hands_making(die.ways.reversed(), indexes_of(die.ways), 0, [], count, kept, below.value)
-  }
-
-  keep_lowest(die.negated(), count, kept, edit meter).negated()
-}
-
-// The sum of the lowest `kept` of `count` dice.
-pub fn keep_lowest(die: Tally, count: Int, kept: Int, edit meter: Meter) -> Tally {
-  require 1 <= kept <= count
-  claim meter.outcomes == old meter.outcomes + outcomes_to_keep(die.ways.size, kept)
-  claim result.lowest.value() == kept * die.lowest.value()
-  claim result.ways.size == kept * (die.ways.size - 1) + 1
-  claim every at: Whole {
-    ways_at(result.ways, at.value)
-      == hands_making(die.ways, indexes_of(die.ways), 0, [], count, kept, at.value)
-  }
-
-  claim sum_of(result.ways) == big.power(sum_of(die.ways), count)
-
-  indexes = List.filled_by(die.ways.size, index => index)
-  ways = keep_first(die.ways, indexes, indexes, count, kept, edit meter)
-  Tally { lowest: die.lowest.mul_int(kept), ways }
-}
-
+// The same items, starting from the end that a keep rule prefers.
 pub spec fn best_first<T: Exact>(items: [T], end: End) -> [T] {
   if end == :lowest { items } else { items.reversed() }
+}
+
+// The sum of the dice that are kept, out of `count`.
+pub fn keep_sum(die: Tally, count: Int, keep: Keep, edit meter: Meter) -> Tally {
+  require keep.count <= count
+  claim meter.outcomes == old meter.outcomes + outcomes_to_keep(die.ways.size, keep.count)
+  claim result.lowest.value() == keep.count * die.lowest.value()
+  claim result.ways.size == keep.count * (die.ways.size - 1) + 1
+  claim every at: Whole {
+    ways_at(best_first(result.ways, keep.end), at.value) == hands_making(
+      best_first(die.ways, keep.end),
+      indexes_of(die.ways),
+      0,
+      [],
+      count,
+      keep.count,
+      at.value,
+    )
+  }
+
+  claim sum_of(result.ways) == big.power(sum_of(die.ways), count)
+
+  // The points count from the best value, so the highest dice's totals come out in reverse order.
+  points = List.filled_by(die.ways.size, index => index)
+  ways = match keep.end {
+    :lowest => keep_first(die.ways, points, points, count, keep.count, edit meter)
+    :highest =>
+      keep_first(die.ways.reversed(), points, points, count, keep.count, edit meter).reversed()
+  }
+
+  Tally { lowest: die.lowest.mul_int(keep.count), ways }
 }
 
 // The score of the dice that are kept, which are still chosen by their values.

@@ -309,20 +309,25 @@ spec fn lists_die(ways: [Nat], pool: Pool) -> Bool {
     and every at, count in ways { count.value() == die_ways(pool.die, at + 1) }
 }
 
-// This is what `repeated`, `keep_lowest` and `keep_highest` claim.
+// This is what `repeated` and `keep_sum` claim.
 spec fn is_summed(sum: Tally, pool: Pool, ways: [Nat]) -> Bool {
   match pool.keep {
     none => sum.lowest.value() == pool.count and every at: Whole {
       ways_at(sum.ways, at.value) == picks_making(ways, pool.count, at.value)
     }
-    some(keep) if keep.end == :lowest => sum.lowest.value() == keep.count and every at: Whole {
-      ways_at(sum.ways, at.value)
-        == hands_making(ways, indexes_of(ways), 0, [], pool.count, keep.count, at.value)
-    }
-    some(keep) => every at: Whole {
-      sum.ways_to_roll(keep.count * ways.size - at.value)
-        == hands_making(ways.reversed(), indexes_of(ways), 0, [], pool.count, keep.count, at.value)
-    }
+    some(keep) => sum.lowest.value() == keep.count
+      and sum.ways.size == keep.count * (ways.size - 1) + 1
+      and every at: Whole {
+        ways_at(best_first(sum.ways, keep.end), at.value) == hands_making(
+          best_first(ways, keep.end),
+          indexes_of(ways),
+          0,
+          [],
+          pool.count,
+          keep.count,
+          at.value,
+        )
+      }
   }
 }
 
