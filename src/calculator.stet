@@ -181,24 +181,21 @@ fn tally_score(pool: Pool, die: Tally, scores: Scores, edit meter: Meter) -> Tal
   proved require -die.ways.size <= scores.lowest, scores.lowest + scores.spread <= 2 * die.ways.size
   claim counts_pool(result, pool)
 
-  if pool.keep is some(keep) {
-    kept = keep_scores(die, scores, pool.count, keep, edit meter)
-    prove every total: Whole {
-      kept.ways_to_roll(total.value) == pool_ways(pool, total.value)
-    } by {
-      kept_scores_as_meant(kept, pool, keep, die.ways, scores, total.value)
+  spec var grouped = List<Nat>()
+  score = match pool.keep {
+    none => {
+      one = scores.tally(die)
+      spec grouped = one.ways
+      one.repeated(pool.count, edit meter)
     }
-
-    return kept
+    some(keep) => keep_scores(die, scores, pool.count, keep, edit meter)
   }
 
-  one = scores.tally(die)
-  all = one.repeated(pool.count, edit meter)
   prove every total: Whole {
-    all.ways_to_roll(total.value) == pool_ways(pool, total.value)
+    score.ways_to_roll(total.value) == pool_ways(pool, total.value)
   } by {
-    scored_as_meant(all, pool, die.ways, scores, one.ways, total.value)
+    scored_as_meant(score, pool, die.ways, scores, grouped, total.value)
   }
 
-  all
+  score
 }

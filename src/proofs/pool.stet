@@ -357,60 +357,53 @@ spec fn lists_scores(scores: Scores, pool: Pool) -> Bool {
     and every at, points in scores.points { scores.lowest + points == worth(pool, at + 1) }
 }
 
+// This is what `repeated` and `keep_scores` claim. Without a keep rule, `grouped` has the ways for
+// one die to get each score.
+spec fn is_scored(score: Tally, pool: Pool, ways: [Nat], scores: Scores, grouped: [Nat]) -> Bool {
+  match pool.keep {
+    none => score.lowest.value() == pool.count * scores.lowest
+      and is_grouped(grouped, ways, scores.points)
+      and every at: Whole {
+        ways_at(score.ways, at.value) == picks_making(grouped, pool.count, at.value)
+      }
+    some(keep) => score.lowest.value() == keep.count * scores.lowest and every at: Whole {
+      ways_at(score.ways, at.value) == hands_making(
+        best_first(ways, keep.end),
+        best_first(scores.points, keep.end),
+        0,
+        [],
+        pool.count,
+        keep.count,
+        at.value,
+      )
+    }
+  }
+}
+
 proof fn scored_as_meant(
-  sum: Tally,
+  score: Tally,
   pool: Pool,
   ways: [Nat],
   scores: Scores,
   grouped: [Nat],
   total: Int,
 ) {
-  require pool.keep is none,
-    lists_die(ways, pool),
-    lists_scores(scores, pool),
-    is_grouped(grouped, ways, scores.points)
-  require sum.lowest.value() == pool.count * scores.lowest
-  require every at: Whole {
-    ways_at(sum.ways, at.value) == picks_making(grouped, pool.count, at.value)
-  }
+  require lists_die(ways, pool), lists_scores(scores, pool)
+  require is_scored(score, pool, ways, scores, grouped)
+  claim score.ways_to_roll(total) == pool_ways(pool, total)
 
-  claim sum.ways_to_roll(total) == pool_ways(pool, total)
-
+  end = pool.keep?.end else End.lowest
   die = Listing {
-    end: :lowest,
-    ways,
-    points: scores.points,
+    end,
+    ways: best_first(ways, end),
+    points: best_first(scores.points, end),
     base: scores.lowest,
     counts_down: false,
   }
 
-  plain_pool_is_picks(pool, die, grouped, [], pool.count, total)
-}
-
-proof fn kept_scores_as_meant(
-  sum: Tally,
-  pool: Pool,
-  keep: Keep,
-  ways: [Nat],
-  scores: Scores,
-  total: Int,
-) {
-  spec die = Listing {
-    end: keep.end,
-    ways: best_first(ways, keep.end),
-    points: best_first(scores.points, keep.end),
-    base: scores.lowest,
-    counts_down: false,
+  if pool.keep is some(keep) {
+    kept_pool_is_hands(pool, keep, die, [], [], pool.count, total)
+  } else {
+    plain_pool_is_picks(pool, die, grouped, [], pool.count, total)
   }
-
-  require pool.keep == keep, lists_die(ways, pool), lists_scores(scores, pool)
-  require sum.lowest.value() == keep.count * scores.lowest
-  require every at: Whole {
-    ways_at(sum.ways, at.value)
-      == hands_making(die.ways, die.points, 0, [], pool.count, keep.count, at.value)
-  }
-
-  claim sum.ways_to_roll(total) == pool_ways(pool, total)
-
-  kept_pool_is_hands(pool, keep, die, [], [], pool.count, total)
 }
