@@ -1,6 +1,6 @@
 // Connects the counting, which works on the indexes of a list of ways, with what an expression
 // means.
-part of calculator
+part of counting
 
 // A die's values as the counting sees them, starting from `end`. The one at an index is worth that
 // many `points` more than `base`, or less if it `counts_down`.

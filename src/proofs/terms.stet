@@ -1,13 +1,13 @@
 // Why adding each term's tally to the sum so far gives the ways for the whole expression.
-part of calculator
+part of counting
 
-spec fn counts_terms(sum: Tally, terms: [Term]) -> Bool {
+pub spec fn counts_terms(sum: Tally, terms: [Term]) -> Bool {
   every total: Whole {
     sum.ways_to_roll(total.value) == ways_to_total(terms, total.value)
   }
 }
 
-spec fn is_within_bound(sum: Tally, terms: [Term]) -> Bool {
+pub spec fn is_within_bound(sum: Tally, terms: [Term]) -> Bool {
   -total_bound(terms) <= sum.lowest.value()
     and sum.lowest.value() + sum.ways.size <= total_bound(terms) + 1
 }
