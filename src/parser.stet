@@ -83,7 +83,6 @@ fn parse_pool(edit input: Scanner, count: Positive) -> Pool {
 
       // allow(slow-guard): it runs once for a pool, over the ranges that were just read.
       die.reroll = parse_reroll(edit input, sides)
-      refuse_dash_as_range(input)
     } else if input.eat_token("e") {
       if die.explosions > 0 {
         fail input.error_at(start, "a pool can have only one explode rule")
@@ -98,7 +97,6 @@ fn parse_pool(edit input: Scanner, count: Positive) -> Pool {
       keep = parse_keep(edit input, count)
     } else if input.eat_token("c") {
       scoring = parse_scoring(edit input, start, sides, scoring else Scoring {})
-      refuse_dash_as_range(input)
     } else {
       return Pool { count, die, keep, scoring }
     }
@@ -126,26 +124,12 @@ fn parse_keep(edit input: Scanner, rolled: Positive) -> Keep {
 
 // Reads what follows the "r". Other dice tools disagree on what "r" alone means, so it's refused.
 fn parse_reroll(edit input: Scanner, sides: Positive) -> Reroll {
-  if input.eat("o") { return :once(parse_faces(edit input, sides)) }
-  if not input.eat("r") {
-    fail input.error("expected ro to reroll once, or rr to reroll repeatedly")
+  if input.eat("o") { return :once(parse_faces(edit input, sides, :reroll_once)) }
+  if input.eat("r") {
+    return :repeatedly(parse_faces(edit input, sides, :reroll_repeatedly))
   }
 
-  start = token_start(edit input)
-  faces = parse_faces(edit input, sides)
-  if faces.count() == sides {
-    fail input.error_at(start, "rerolling every face would never end")
-  }
-
-  :repeatedly(faces)
-}
-
-fn parse_faces(edit input: Scanner, sides: Positive) -> Faces {
-  var ranges = List<FaceRange>()
-  loop {
-    ranges.push(parse_range(edit input, sides, "a face to reroll"))
-    if not input.eat_token(",") { return Faces(ranges) }
-  }
+  fail input.error("expected ro to reroll once, or rr to reroll repeatedly")
 }
 
 // Reads what follows the "c" at `start`, and returns the pool's counting rules with this one added.
@@ -170,30 +154,54 @@ fn parse_scoring(
     fail input.error_at(start, "a pool can have only one {input.text_since(start)} rule")
   }
 
-  faces = parse_counted_faces(edit input, start, sides, earlier)
+  faces = parse_faces(edit input, sides, :count(start, earlier))
   scoring
 }
 
-// A face that an earlier rule has is marked at `start`, so it comes before any later mistake.
-fn parse_counted_faces(
-  edit input: Scanner,
-  start: Size,
-  sides: Positive,
-  earlier: Scoring,
-) -> Faces {
+// What a list of faces is for. A counting rule can't share a face with the pool's `earlier` ones.
+type Purpose = reroll_once | reroll_repeatedly | count(rule_start: Size, earlier: Scoring)
+
+// Only the first mistake is reported, so each check comes as soon as its text has been read: each
+// range, then the whole list, and last the dash after it. So "d6cs6cd6,7" is marked for the 6 and
+// not the 7, and "d6rr1..6-2" for never ending and not for its dash.
+fn parse_faces(edit input: Scanner, sides: Positive, purpose: Purpose) -> Faces {
+  start = token_start(edit input)
+  meaning = if purpose is :count(_, _) { "a face to count" } else { "a face to reroll" }
   var ranges = List<FaceRange>()
   loop {
-    range = parse_range(edit input, sides, "a face to count")
-    taken = earlier.successes.first_in(range)
-      else earlier.doubles.first_in(range)
-      else earlier.failures.first_in(range)
-    if taken is some(face) {
-      fail input.error_at(start, "face {face} is already counted by an earlier rule")
+    range = parse_range(edit input, sides, meaning)
+    if purpose is :count(rule_start, earlier) and counted_face(earlier, range) is some(face) {
+      fail input.error_at(rule_start, "face {face} is already counted by an earlier rule")
     }
 
     ranges.push(range)
-    if not input.eat_token(",") { return Faces(ranges) }
+    if not input.eat_token(",") { break }
   }
+
+  faces = Faces(ranges)
+  if purpose is :reroll_repeatedly and faces.count() == sides {
+    fail input.error_at(start, "rerolling every face would never end")
+  }
+
+  if is_at_dash_between_digits(input) {
+    fail input.error(
+      `a range of faces is written with "..", and to subtract, put a space before the dash`
+    )
+  }
+
+  faces
+}
+
+// Returns a face in `range` that one of these rules counts, if there is one.
+fn counted_face(scoring: Scoring, range: FaceRange) -> Int? {
+  scoring.successes.first_in(range)
+    else scoring.doubles.first_in(range)
+    else scoring.failures.first_in(range)
+}
+
+fn is_at_dash_between_digits(input: Scanner) -> Bool {
+  follows_digit = input.text.bytes[..input.offset()].last() is some('0'..='9')
+  follows_digit and input.rest.bytes is ['-', '0'..='9', ..]
 }
 
 fn parse_range(edit input: Scanner, sides: Positive, meaning: Str) -> FaceRange {
@@ -235,16 +243,6 @@ fn parse_number(edit input: Scanner, meaning: Str) -> Int {
   if word.is_empty() { fail input.error("expected {meaning}") }
 
   word.to_int() else fail input.error_at(start, "a number can't be above {Int.max_value()}")
-}
-
-// Call this just after a list of faces.
-fn refuse_dash_as_range(input: Scanner) {
-  follows_digit = input.text.bytes[..input.offset()].last() is some('0'..='9')
-  if follows_digit and input.rest.bytes is ['-', '0'..='9', ..] {
-    fail input.error(
-      `a range of faces is written with "..", and to subtract, put a space before the dash`
-    )
-  }
 }
 
 // Skips any spaces, and returns the offset of what follows them.
