@@ -70,37 +70,56 @@ fn parse_operand(edit input: Scanner) -> Operand {
   :pool(parse_pool(edit input, count))
 }
 
+// A pool can have each of these once. So it can't have both "ro" and "rr", or both "kh" and "kl".
+table Rule  | prefix: Str | title: Str {
+  reroll    | "r"         | "reroll"
+  explode   | "e"         | "explode"
+  keep      | "k"         | "keep"
+  successes | "cs"        | "cs"
+  doubles   | "cd"        | "cd"
+  failures  | "cf"        | "cf"
+}
+
 // Reads what follows the "d".
 fn parse_pool(edit input: Scanner, count: Positive) -> Pool {
   sides = parse_positive(edit input, "the number of sides")
-  var die = Die { sides }, keep: Keep? = none, scoring: Scoring? = none
+  var die = Die { sides }, keep: Keep? = none, scoring = Scoring {}, given = List<Rule>()
   loop {
     start = token_start(edit input)
-    if input.eat_token("r") {
-      if die.reroll is not none {
-        fail input.error_at(start, "a pool can have only one reroll rule")
-      }
+    rule = parse_rule_prefix(edit input) else break
+    if given.has(rule) {
+      fail input.error_at(start, "a pool can have only one {rule.title} rule")
+    }
 
+    given.push(rule)
+
+    match rule {
       // allow(slow-guard): it runs once for a pool, over the ranges that were just read.
-      die.reroll = parse_reroll(edit input, sides)
-    } else if input.eat_token("e") {
-      if die.explosions > 0 {
-        fail input.error_at(start, "a pool can have only one explode rule")
-      }
-
-      die.explosions = parse_positive(edit input, "the number of times that a die may explode")
-    } else if input.eat_token("k") {
-      if keep is not none {
-        fail input.error_at(start, "a pool can have only one keep rule")
-      }
-
-      keep = parse_keep(edit input, count)
-    } else if input.eat_token("c") {
-      scoring = parse_scoring(edit input, start, sides, scoring else Scoring {})
-    } else {
-      return Pool { count, die, keep, scoring }
+      :reroll => die.reroll = parse_reroll(edit input, sides)
+      :explode =>
+        die.explosions = parse_positive(edit input, "the number of times that a die may explode")
+      :keep => keep = parse_keep(edit input, count)
+      :successes => scoring.successes = parse_faces(edit input, sides, :count(start, scoring))
+      :doubles => scoring.doubles = parse_faces(edit input, sides, :count(start, scoring))
+      :failures => scoring.failures = parse_faces(edit input, sides, :count(start, scoring))
     }
   }
+
+  is_scored = given.any(rule => rule is :successes | :doubles | :failures)
+  Pool { count, die, keep, scoring: if is_scored { scoring } else { none } }
+}
+
+// Returns none if no rule comes next.
+fn parse_rule_prefix(edit input: Scanner) -> Rule? {
+  for rule in Rule.all {
+    if input.eat(rule.prefix) { return rule }
+  }
+
+  if input.eat("c") {
+    fail input.error("expected cs to score 1, cd to score 2, or cf to score -1")
+  }
+
+  none
 }
 
 // Reads what follows the "k".
@@ -132,34 +151,8 @@ fn parse_reroll(edit input: Scanner, sides: Positive) -> Reroll {
   fail input.error("expected ro to reroll once, or rr to reroll repeatedly")
 }
 
-// Reads what follows the "c" at `start`, and returns the pool's counting rules with this one added.
-fn parse_scoring(
-  edit input: Scanner,
-  start: Size,
-  sides: Positive,
-  take scoring: Scoring,
-) -> Scoring {
-  earlier = copy scoring
-  edit faces = if input.eat("s") {
-    scoring.successes
-  } else if input.eat("d") {
-    scoring.doubles
-  } else if input.eat("f") {
-    scoring.failures
-  } else {
-    fail input.error("expected cs to score 1, cd to score 2, or cf to score -1")
-  }
-
-  if not faces.is_empty() {
-    fail input.error_at(start, "a pool can have only one {input.text_since(start)} rule")
-  }
-
-  faces = parse_faces(edit input, sides, :count(start, earlier))
-  scoring
-}
-
 // What a list of faces is for. A counting rule can't share a face with the pool's `earlier` ones.
-type Purpose = reroll_once | reroll_repeatedly | count(rule_start: Size, earlier: Scoring)
+type Purpose = reroll_once | reroll_repeatedly | count(rule_start: Size, earlier: read Scoring)
 
 // Only the first mistake is reported, so each check comes as soon as its text has been read: each
 // range, then the whole list, and last the dash after it. So "d6cs6cd6,7" is marked for the 6 and
