@@ -1,4 +1,6 @@
 // Works out what each of a die's values scores, for a pool that counts successes.
+//
+// A function named `compute_x` is the code that's proved to equal the spec function `x`.
 part proofs/scores
 
 import big { Integer, Nat }
@@ -14,7 +16,7 @@ pub spec fn points_at(points: [Int], at: Int) -> Int {
   if 0 <= at < points.size { points[at] } else { 0 }
 }
 
-fn score_face(scoring: Scoring, face: Positive) -> Int {
+fn compute_face_score(scoring: Scoring, face: Positive) -> Int {
   claim result == face_score(scoring, face)
 
   if scoring.successes.contains(face) { return 1 }
@@ -39,11 +41,11 @@ pub spec fn score_spread(die: Die, scoring: Scoring) -> Int {
 }
 
 // This takes no time however large the die is, so the forecast of states can use it.
-pub fn spread_of(die: Die, scoring: Scoring) -> Integer {
+pub fn compute_score_spread(die: Die, scoring: Scoring) -> Integer {
   claim result.value() == score_spread(die, scoring)
 
   Integer.from_int(die.explosions)
-    .mul_int(score_face(scoring, die.sides).abs())
+    .mul_int(compute_face_score(scoring, die.sides).abs())
     .add_int(best_roll(scoring) - worst_roll(scoring))
 }
 
@@ -54,7 +56,7 @@ pub fn Scores.of(die: Die, scoring: Scoring) -> Scores {
     result.lowest + each == die_score(scoring, die.sides, at + 1)
   }
 
-  top = score_face(scoring, die.sides)
+  top = compute_face_score(scoring, die.sides)
   lowest = worst_roll(scoring) + die.explosions * min(top, 0)
   var points = List<Int>()
   for explosions in 0..die.explosions + 1 {
@@ -65,11 +67,11 @@ pub fn Scores.of(die: Die, scoring: Scoring) -> Scores {
       invariant points.size == explosions * die.sides + index
 
       proof score_after_explosions(scoring, die.sides, explosions, index + 1)
-      points.push(explosions * top + score_face(scoring, index + 1) - lowest)
+      points.push(explosions * top + compute_face_score(scoring, index + 1) - lowest)
     }
   }
 
-  spread = spread_of(die, scoring).to_int() else panic("the die's values fit in a list")
+  spread = compute_score_spread(die, scoring).to_int() else panic("the die's values fit in a list")
   Scores { lowest, spread, points }
 }
 

@@ -31,6 +31,6 @@ test "the values that score alike are counted together" {
 test "the spread of a die's scores is known however large it is" {
   most = Int.max_value()
   die = Die { sides: most, explosions: most }
-  expect "{spread_of(die, Scoring { successes: only(1) })}" == "1"
-  expect "{spread_of(die, Scoring { doubles: only(most) })}" == "18446744073709551616"
+  expect "{compute_score_spread(die, Scoring { successes: only(1) })}" == "1"
+  expect "{compute_score_spread(die, Scoring { doubles: only(most) })}" == "18446744073709551616"
 }

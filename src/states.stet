@@ -1,5 +1,7 @@
 // Works out how many states an expression needs, by formula, so that it takes no time however large
 // the expression is. The formulas are proved to follow the loops in die, tally and keep.
+//
+// A function named `compute_x` is the code that's proved to equal the spec function `x`.
 part proofs/bits, proofs/states
 
 import big { Integer }
@@ -8,7 +10,7 @@ import ./die { count_die_ways, settled_ways }
 import ./expression { Die, Pool, Positive, Term }
 import ./keep { outcomes_in_last_rows, outcomes_to_keep }
 import ./meaning { all_die_ways, all_ways, top_value }
-import ./scores { score_spread, spread_of }
+import ./scores { score_spread, compute_score_spread }
 import ./tally { outcomes_to_repeat }
 
 // A partial outcome whose count of ways fits in this many bits is one state.
@@ -106,8 +108,8 @@ pub fn Needs.of(terms: [Term]) -> Needs {
     }
 
     // Each running total is paired with each of the pool's totals.
-    spread = spread_per_die(pool).mul_int(pool.keep?.count else pool.count)
-    outcomes = outcomes.add(pool_outcomes(pool)).add(totals.mul(spread.add_int(1)))
+    spread = compute_die_spread(pool).mul_int(pool.keep?.count else pool.count)
+    outcomes = outcomes.add(compute_outcomes_in_pool(pool)).add(totals.mul(spread.add_int(1)))
     totals = totals.add(spread)
   }
 
@@ -115,17 +117,19 @@ pub fn Needs.of(terms: [Term]) -> Needs {
 }
 
 // The values from 1 to the die's highest, including any that can't come up.
-fn die_values(die: Die) -> Integer {
+fn compute_top_value(die: Die) -> Integer {
+  claim result.value() == top_value(die)
+
   Integer.from_int(die.explosions).add_int(1).mul_int(die.sides)
 }
 
-fn spread_per_die(pool: Pool) -> Integer {
+fn compute_die_spread(pool: Pool) -> Integer {
   claim result.value() == die_spread(pool)
 
   if pool.scoring is some(scoring) {
-    spread_of(pool.die, scoring)
+    compute_score_spread(pool.die, scoring)
   } else {
-    die_values(pool.die).sub_int(1)
+    compute_top_value(pool.die).sub_int(1)
   }
 }
 
@@ -136,7 +140,7 @@ fn bits_in(terms: [Term]) -> Integer {
   var bits = Integer.from_int(0)
   for done, term in terms {
     :pool(pool) = term.operand else continue
-    per_die = bits_per_die(pool)
+    per_die = die_bits_after_keeping(pool)
     proof count_die_ways(pool.die)
     proof powers_in_order(all_die_ways(pool.die), largest_die_count(pool), pool.count)
     proof lengths_add(
@@ -152,14 +156,16 @@ fn bits_in(terms: [Term]) -> Integer {
   bits
 }
 
-fn bits_per_die(pool: Pool) -> Integer {
+// Under a keep rule, a die has at least one bit, for the choice of whether it's kept.
+fn die_bits_after_keeping(pool: Pool) -> Integer {
   claim is_length_of(result.value(), largest_die_count(pool))
 
-  bits = die_bits(pool.die)
+  bits = die_bits_before_keeping(pool.die)
   if pool.keep is not none and bits.is_zero() { Integer.from_int(1) } else { bits }
 }
 
-fn die_bits(die: Die) -> Integer {
+// The bits for one die's own rolls: the first, any reroll, and every extra roll that it might get.
+fn die_bits_before_keeping(die: Die) -> Integer {
   claim is_length_of(result.value(), all_die_ways(die))
 
   per_roll = roll_bits(die.sides)
@@ -184,11 +190,11 @@ fn roll_bits(faces: Positive) -> Int {
   bits
 }
 
-fn pool_outcomes(pool: Pool) -> Integer {
+fn compute_outcomes_in_pool(pool: Pool) -> Integer {
   claim result.value() == outcomes_in_pool(pool)
 
-  values = die_values(pool.die)
-  spread = spread_per_die(pool)
+  values = compute_top_value(pool.die)
+  spread = compute_die_spread(pool)
   counting = if pool.keep is some(keep) {
     // At each value, the row for p placed dice has p * m + 1 totals, and each of those goes on in
     // kept - p ways. In a sum, m is the value's index, and in a score it's the spread. This adds
