@@ -3,7 +3,6 @@
 part proofs/divisor
 
 import big { Nat, limbs_value, place_value }
-import ./tally
 import ./whole { Whole }
 
 pub spec fn divides_both(factor: Int, first: Int, second: Int) -> Bool {

@@ -14,7 +14,7 @@ import ./scores { score_spread, compute_score_spread }
 import ./tally { outcomes_to_repeat }
 
 // A partial outcome whose count of ways fits in this many bits is one state.
-pub const bits_per_state = 1_000
+const bits_per_state = 1_000
 
 // - `outcomes`: the partial outcomes that the counting goes through.
 // - `bits`: the ways to roll all the dice number at most 2 to this power.
