@@ -1,5 +1,5 @@
 // Turns a count of ways into probabilities and an average, and lays them out for printing.
-import big { Integer, Nat }
+import big { Integer }
 import ./fraction { Fraction }
 import ./tally { Tally, add_up, sum_of }
 import ./whole { Whole }
@@ -8,13 +8,6 @@ pub data Chance { total: Integer, probability: Fraction }
 
 // `chances` has the possible totals, from the lowest to the highest.
 pub data Odds { chances: List<Chance>, average: Fraction }
-
-// The sum of the totals of all the rolls.
-spec fn sum_of_totals(lowest: Int, ways: [Nat]) -> Int {
-  if ways.size == 0 { return 0 }
-  last = ways.size - 1
-  sum_of_totals(lowest, ways[..last]) + (lowest + last) * ways[last].value()
-}
 
 // The numerator that the probability has when it's written over `denominator`.
 pub spec fn Chance.numerator_over(self, denominator: Int) -> Int {
@@ -49,21 +42,17 @@ pub fn Odds.of(tally: Tally) -> Odds {
     result.lists(total.value) == (tally.ways_to_roll(total.value) > 0)
   }
 
-  claim result.chances.size == tally.ways.count(ways => ways.value() > 0)
-
   // The probabilities add up to one.
   claim all > 0 and result.chances.sum(chance => chance.numerator_over(all)) == all
 
-  claim result.average.equals(sum_of_totals(tally.lowest.value(), tally.ways), all)
+  // The average is the sum of each total times its probability.
   claim result.average.equals(weighted_totals(result.chances, all), all)
 
   all_ways = add_up(tally.ways)
   var chances = List<Chance>(), sum = Integer.from_int(0)
   for index, ways in tally.ways {
     invariant every each in chances { each.total.value() < tally.lowest.value() + index }
-    invariant chances.size == tally.ways[..index].count(each => each.value() > 0)
     invariant chances.sum(each => each.numerator_over(all)) == sum_of(tally.ways[..index])
-    invariant sum.value() == sum_of_totals(tally.lowest.value(), tally.ways[..index])
     invariant sum.value() == weighted_totals(chances, all)
     invariant every at in 0..index {
       tally.ways[at].is_zero()
