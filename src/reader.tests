@@ -1,10 +1,23 @@
-// A second reader of the syntax in README.md, to check the parser against. It cuts the text into
-// tokens, and follows a table of what may come next.
+// A second reader of the syntax in README.md, to check the parser against. It's meant to be checked
+// by eye, so it's slow, and does one thing at a time: cut the text into tokens, give each token a
+// role from a table, look for the first mistake, and only then build the question.
 import ./expression { Die, End, Keep, Pool, Question, Scoring, Term }
 import ./faces { FaceRange, Faces }
 
 // A mistake is given by its offset.
 pub type Reading = question(Question) | mistake(Int)
+
+pub fn read_expression(text: Str) -> Reading {
+  all = assign_roles(mark_and_up(tokens(text)))
+  for index in 0..all.size {
+    spot = Spot { all, index }
+    if spot.mistake() is some(offset) { return :mistake(offset) }
+  }
+
+  :question(question_of(all))
+}
+
+// 1. Tokens
 
 type Kind =
   | number
@@ -22,7 +35,11 @@ type Kind =
   | other
   | end
 
-data Token { kind: Kind, text: Text, at: Int }
+data Token { kind: Kind, text: Text, at: Int, role: Role = :misplaced }
+
+fn Token.number(self) -> Int {
+  @text.to_int() else panic("a number is checked before it's used")
+}
 
 fn Token.touches(self, next: Token) -> Bool { @at + @text.size == next.at }
 
@@ -69,189 +86,246 @@ fn mark_and_up(take all: List<Token>) -> List<Token> {
   all
 }
 
-// What was read last.
-type Place =
-  | start
+// 2. Roles
+
+type Role =
+  | start  // no token has been read yet
   | sign
-  | count
+  | count  // the number that begins a term, with or without a "d" after it
   | dice
   | sides
   | explode
+  | times
   | keep
-  | amount
-  | before_face
-  | low
+  | kept
+  | face_rule  // a rule that takes a list of faces
+  | low        // a face by itself, or the first of a range
   | dots
-  | high  // the end of a range, which is a face or the "+" of "and up"
+  | high
+  | and_up
+  | comma
+  | half_rule  // "r", "k" or "c" alone
+  | versus
+  | end
+  | misplaced
 
-table next_place(place: Place, kind: Kind) -> Place? {
-  :start                             | :sign                   => :sign
-  :start or :sign                    | :number                 => :count
-  :start or :sign or :count          | :dice                   => :dice
-  :dice                              | :number                 => :sides
-  :count or :sides or :amount or :low or :high | :sign or :end => :sign
-  :count or :sides or :amount or :low or :high | :versus       => :start
-  :sides or :amount or :low or :high | :reroll or :score       => :before_face
-  :sides or :amount or :low or :high | :explode                => :explode
-  :sides or :amount or :low or :high | :keep                   => :keep
-  :explode or :keep                  | :number                 => :amount
-  :before_face                       | :number                 => :low
-  :low                               | :dots                   => :dots
-  :low                               | :and_up                 => :high
-  :dots                              | :number                 => :high
-  :low or :high                      | :comma                  => :before_face
-  _                                  | _                       => none
+// Whether the tokens so far are a whole pool, if the last one has this role.
+fn Role.completes_pool(self) -> Bool { self is :sides | :times | :kept | :low | :high | :and_up }
+
+table role_after(last: Role, is_whole_pool: Bool, kind: Kind) -> Role {
+  :start or :versus or :count          | _    | :sign             => :sign
+  :start or :versus or :sign           | _    | :number           => :count
+  :start or :versus or :sign or :count | _    | :dice             => :dice
+  :count                               | _    | :versus           => :versus
+  :count                               | _    | :end              => :end
+  :dice                                | _    | :number           => :sides
+  :explode                             | _    | :number           => :times
+  :keep                                | _    | :number           => :kept
+  :face_rule or :comma                 | _    | :number           => :low
+  :low                                 | _    | :dots             => :dots
+  :dots                                | _    | :number           => :high
+  :low                                 | _    | :and_up           => :and_up
+  :low or :high or :and_up             | _    | :comma            => :comma
+  _                                    | true | :explode          => :explode
+  _                                    | true | :keep             => :keep
+  _                                    | true | :reroll or :score => :face_rule
+  _                                    | true | :half_rule        => :half_rule
+  _                                    | true | :sign             => :sign
+  _                                    | true | :versus           => :versus
+  _                                    | true | :end              => :end
+  _                                    | _    | _                 => :misplaced
 }
 
-// A rule that takes faces, and those that it has so far.
-data FaceList { rule: Token, faces: List<FaceRange> = [] }
+fn assign_roles(take all: List<Token>) -> List<Token> {
+  var last = Role.start
+  for edit token in all {
+    token.role = role_after(last, last.completes_pool(), token.kind)
+    last = token.role
+  }
 
-fn FaceList.has(self, face: Int) -> Bool { @faces.any(range => range.low <= face <= range.high) }
+  all
+}
 
-// A pool has at most one rule for each slot.
+// 3. Mistakes
+
+// One of the tokens. Those before it have no mistake.
+data Spot { all: [Token], index: Int }
+
+// Lists the mistakes that a token can complete, by its role. Each one has a method below, which
+// returns the offset to mark, and the first that applies is the one that's reported.
+fn Spot.mistake(self) -> Int? {
+  match @token().role {
+    :misplaced => @token().at
+    :versus => @second_vs()
+    :sign => @dash_slip()
+    :count => @number_outside(0, Int.max_value())
+    :dice => @no_dice() else @space_slip()
+    :sides | :times => @number_outside(1, Int.max_value())
+    :kept => @number_outside(1, number_for(@term(), :count) else 1)
+    :explode | :keep | :face_rule => @repeated_rule()
+    :half_rule => @repeated_rule() else (@token().at + 1)
+    :low => @missing_face() else @counted_twice() else @endless_reroll()
+    :high => @missing_face() else @backward_range() else @counted_twice() else @endless_reroll()
+    :and_up => @counted_twice() else @endless_reroll()
+    :start | :dots | :comma | :end => none
+  }
+}
+
+fn Spot.token(self) -> read Token { @all[@index] }
+fn Spot.next(self) -> read Token { @all[@index + 1] }
+
+// The tokens of this term, up to and including this one.
+fn Spot.term(self) -> [Token] {
+  start = @all[..@index].find_last_where(token => token.role is :sign | :versus) else 0
+  @all[start..@index + 1]
+}
+
+// Where in `all` the rule is, for a token in its list of faces.
+fn Spot.rule_index(self) -> Int {
+  @all[..@index].find_last_where(token => token.role == :face_rule) else panic("a face has a rule")
+}
+
+fn Spot.second_vs(self) -> Int? {
+  if @all[..@index].any(token => token.role == :versus) { @token().at } else { none }
+}
+
+// As in "2d6ro1-2".
+fn Spot.dash_slip(self) -> Int? {
+  (before, dash, after) = (try @all.get(@index - 1), @token(), @next())
+  is_between = before.role is :low | :high and dash.text == "-" and after.kind == :number
+  if is_between and before.touches(dash) and dash.touches(after) { dash.at } else { none }
+}
+
+// As in "5 d6".
+fn Spot.space_slip(self) -> Int? {
+  count = try first_with(@term(), :count)
+  if count.touches(@token()) { none } else { @token().at }
+}
+
+fn Spot.no_dice(self) -> Int? {
+  count = try first_with(@term(), :count)
+  if count.number() == 0 { count.at } else { none }
+}
+
+fn Spot.number_outside(self, least: Int, most: Int) -> Int? {
+  if @token().text.to_int() is some(number) and least <= number <= most {
+    none
+  } else {
+    @token().at
+  }
+}
+
+// A pool has at most one rule for each slot. "ro" and "rr" share one, and so do "kh" and "kl".
 fn Token.slot(self) -> Str {
   if @text[0] == 'c' { @text } else { @text[..1] }
 }
 
-// What has been read of one term. `rules` has each rule's name under its slot.
-data Draft {
-  is_subtracted: Bool = false,
-  count: Int = 1,
-  sides: Int = 0,
-  rules: Map<Text, Text> = Map(),
-  lists: List<FaceList> = [],
-  faces_at: Int = 0,
-  explosions: Int = 0,
-  kept: Int = 0,
+fn Spot.repeated_rule(self) -> Int? {
+  if @term().count(token => token.slot() == @token().slot()) > 1 { @token().at } else { none }
 }
 
-fn Draft.rerolls_forever(self) -> Bool {
-  list = @lists.last() else return false
-  if list.rule.text != "rr" { return false }
-  for face in 1..=@sides {
-    if not list.has(face) { return false }
-  }
+fn Spot.missing_face(self) -> Int? { @number_outside(1, sides_of(@term())) }
 
-  true
+fn Spot.backward_range(self) -> Int? {
+  low = @all[@index - 2]
+  if low.number() > @token().number() { low.at } else { none }
 }
 
-// Returns where the latest rule starts, if it counts a face that another one does.
-fn Draft.recounts_at(self) -> Int? {
-  latest = try @lists.last()
-  for list in @lists[..@lists.size - 1] {
-    if list.rule.kind != :score or latest.rule.kind != :score { continue }
-    if list.faces.any(range => latest.has(range.low))
-        or latest.faces.any(range => list.has(range.low)) {
-      return latest.rule.at
-    }
+fn Spot.ends_range(self) -> Bool { @next().role is not :dots | :and_up }
+
+// Two of "cs", "cd" and "cf" have the same face. The later rule is marked.
+fn Spot.counted_twice(self) -> Int? {
+  rule = @all[@rule_index()]
+  if rule.kind != :score or not @ends_range() { return none }
+
+  listed = ranges_under(@term(), rule.text)
+  for other in ["cs", "cd", "cf"] {
+    if other != rule.text and overlap(listed, ranges_under(@term(), other)) { return rule.at }
   }
 
   none
 }
 
-fn Draft.faces(self, rule: Str) -> Faces {
-  Faces(@lists.filter(list => list.rule.text == rule).flat_map(list => list.faces))
-}
+// "rr" has every face. The start of its list is marked.
+fn Spot.endless_reroll(self) -> Int? {
+  ends_list = @ends_range() and @next().role != :comma
+  if @all[@rule_index()].text != "rr" or not ends_list { return none }
 
-fn Draft.term(self) -> Term {
-  if @sides == 0 {
-    return Term { is_subtracted: @is_subtracted, operand: :number(@count) }
+  listed = ranges_under(@term(), "rr")
+  for face in 1..=sides_of(@term()) {
+    if not listed.any(range => range.low <= face <= range.high) { return none }
   }
 
-  var die = Die { sides: @sides, explosions: @explosions }
-  if @rules.get("r") == "ro" { die.reroll = :once(@faces("ro")) }
-  if @rules.get("r") == "rr" { die.reroll = :repeatedly(@faces("rr")) }
-  end: End = if @rules.get("k") == "kh" { :highest } else { :lowest }
-  keep: Keep? = if @kept > 0 { Keep { end, count: @kept } } else { none }
-  var pool = Pool { count: @count, die, keep }
-  if @lists.any(list => list.rule.kind == :score) {
+  @all[@rule_index() + 1].at
+}
+
+fn overlap(first: [FaceRange], second: [FaceRange]) -> Bool {
+  first.any(one => second.any(other => one.low <= other.high and other.low <= one.high))
+}
+
+// 4. What the tokens say
+
+fn question_of(all: [Token]) -> Question {
+  versus = all.find_where(token => token.role == :versus)
+    else return Question { terms: terms_of(all) }
+  Question { terms: terms_of(all[..versus]), against: terms_of(all[versus + 1..]) }
+}
+
+// Each sign begins a new term, and the first term needs none.
+fn terms_of(side: [Token]) -> List<Term> {
+  last = side.find_last_where(token => token.role == :sign) else 0
+  if last == 0 { [term_of(side)] } else { terms_of(side[..last]) + [term_of(side[last..])] }
+}
+
+fn term_of(term: [Token]) -> Term {
+  is_subtracted = term[0].text == "-"
+  count = number_for(term, :count) else 1
+  if not has(term, "d") { return Term { is_subtracted, operand: :number(count) } }
+
+  var die = Die { sides: sides_of(term), explosions: number_for(term, :times) else 0 }
+  if has(term, "ro") { die.reroll = :once(Faces(ranges_under(term, "ro"))) }
+  if has(term, "rr") { die.reroll = :repeatedly(Faces(ranges_under(term, "rr"))) }
+
+  var pool = Pool { count, die }
+  if number_for(term, :kept) is some(kept) {
+    end: End = if has(term, "kh") { :highest } else { :lowest }
+    pool.keep = Keep { end, count: kept }
+  }
+
+  if term.any(token => token.kind == :score) {
     pool.scoring = Scoring {
-      successes: @faces("cs"),
-      doubles: @faces("cd"),
-      failures: @faces("cf"),
+      successes: Faces(ranges_under(term, "cs")),
+      doubles: Faces(ranges_under(term, "cd")),
+      failures: Faces(ranges_under(term, "cf")),
     }
   }
 
-  Term { is_subtracted: @is_subtracted, operand: :pool(pool) }
+  Term { is_subtracted, operand: :pool(pool) }
 }
 
-pub fn read_expression(text: Str) -> Reading {
-  all = mark_and_up(tokens(text))
-  var terms = List<Term>(), draft = Draft {}, place = Place.start, first_side: List<Term>? = none
-  for index, token in all {
-    ends_range = place == :high or (place == :low and token.kind is not :dots | :and_up)
-    if ends_range and draft.recounts_at() is some(at) { return :mistake(at) }
-    if ends_range and token.kind != :comma and draft.rerolls_forever() {
-      return :mistake(draft.faces_at)
+// The faces that a term lists after `rule`, and before any other rule.
+fn ranges_under(term: [Token], rule: Str) -> List<FaceRange> {
+  start = term.find_where(token => token.text == rule) else return []
+  var ranges = List<FaceRange>()
+  for token in term[start + 1..] {
+    match token.role {
+      :low => ranges.push(FaceRange { low: token.number(), high: token.number() })
+      :high => ranges[ranges.size - 1].high = token.number()
+      :and_up => ranges[ranges.size - 1].high = sides_of(term)
+      :dots | :comma => {}
+      else => break
     }
-
-    follows_face = place is :low | :high and all[index - 1].kind == :number
-    if follows_face and token.text == "-" and all[index - 1].touches(token) {
-      following = all[index + 1]
-      if following.kind == :number and token.touches(following) { return :mistake(token.at) }
-    }
-
-    is_rule = token.kind is :reroll | :explode | :keep | :score | :half_rule
-    if is_rule and next_place(place, :keep) is not none {
-      if draft.rules.has(token.slot()) { return :mistake(token.at) }
-      if token.kind == :half_rule { return :mistake(token.at + 1) }
-      draft.rules[token.slot()] = token.text
-      if token.kind is :reroll | :score { draft.lists.push(FaceList { rule: token }) }
-    }
-
-    next = next_place(place, token.kind) else return :mistake(token.at)
-    number = if token.kind == :number {
-      token.text.to_int() else return :mistake(token.at)
-    } else if token.kind == :and_up {
-      draft.sides
-    } else {
-      1
-    }
-
-    if number == 0 and next != :count { return :mistake(token.at) }
-    if next is :low | :high and number > draft.sides { return :mistake(token.at) }
-
-    match next {
-      :start if first_side is not none => return :mistake(token.at)
-      :start => {
-        first_side = replace(edit terms, []) + [draft.term()]
-        draft = Draft {}
-      }
-      :sign => {
-        if place != :start { terms.push(draft.term()) }
-        draft = Draft { is_subtracted: token.text == "-" }
-      }
-      :count => draft.count = number
-      :dice if draft.count == 0 => return :mistake(all[index - 1].at)
-      :dice => if place == :count and not all[index - 1].touches(token) {
-        return :mistake(token.at)
-      }
-      :sides => draft.sides = number
-      :amount if place == :explode => draft.explosions = number
-      :amount if number > draft.count => return :mistake(token.at)
-      :amount => draft.kept = number
-      :low => {
-        edit faces = draft.lists[draft.lists.size - 1].faces
-        if faces.is_empty() { draft.faces_at = token.at }
-        faces.push(FaceRange { low: number, high: number })
-      }
-      :high => {
-        edit faces = draft.lists[draft.lists.size - 1].faces
-        range = faces.pop() else panic("a range starts with its low face")
-        if number < range.low { return :mistake(all[index - 2].at) }
-        faces.push(FaceRange { low: range.low, high: number })
-      }
-      :explode | :keep | :before_face | :dots => {}
-    }
-
-    place = next
   }
 
-  :question(
-    if first_side is some(first) {
-      Question { terms: first, against: terms }
-    } else {
-      Question { terms }
-    }
-  )
+  ranges
 }
+
+fn has(term: [Token], text: Str) -> Bool { term.any(token => token.text == text) }
+
+fn first_with(term: [Token], role: Role) -> read Token? {
+  term.first_where(token => token.role == role)
+}
+
+fn number_for(term: [Token], role: Role) -> Int? { (try first_with(term, role)).number() }
+
+fn sides_of(term: [Token]) -> Int { number_for(term, :sides) else panic("a pool has sides") }
