@@ -1,10 +1,15 @@
 # dice
 
-A command that prints the exact odds of a dice expression: every possible total with its
-probability as a reduced fraction, and the average. It can also count successes, and compare one
-roll with another. Nothing is sampled or rounded.
+`dice` is a command for tabletop game designers who want to know the exact odds of a roll. You give
+it a short dice expression, and it prints every possible total with its probability as a reduced
+fraction, and the average. It can also count successes, and compare one roll with another. Nothing
+is sampled or rounded.
 
-Build it with `stet release -o out/dice`, and put out/ on your PATH.
+## Getting started
+You need the Stet toolchain. In this folder, build the command and put it on your PATH:
+
+    $ stet release -o out/dice
+    $ export PATH="$PWD/out:$PATH"
 
 How likely is fifteen, if you roll four dice, reroll ones once and keep the best three?
 
@@ -28,7 +33,12 @@ How likely is fifteen, if you roll four dice, reroll ones once and keep the best
        18  14063/559872
     average: 22283789/1679616 = 13 + 448781/1679616
 
-## Expressions
+The row for 15 has the answer, which is 232211/1679616, or a little under one in seven.
+
+The arguments are joined with spaces, so an expression needs no quotes. `dice --help` lists the
+rules.
+
+## Writing an expression
 An expression adds and subtracts pools and whole numbers, as in `2d20kh1 + 5 - d4`. A pool such as
 `4d6` is four dice numbered from 1 to 6, and `d6` is one. Rules follow the pool:
 
@@ -45,32 +55,10 @@ An expression adds and subtracts pools and whole numbers, as in `2d20kh1 + 5 - d
 
 Faces are numbers and ranges with commas between them, as in `1..3,6`. A pool can have one reroll
 rule, one explode rule, one keep rule, and each of `cs`, `cd` and `cf` once. Capitals are fine, and
-so are spaces between the parts, except as below.
+so are spaces between the parts, except as the sections on "and up" and on slips say.
 
 **The number after `e` is how many times, and never a face. Only the top face can explode.** So
-`8d10cs8+e9` explodes on 10, up to nine times, and "explode on 9 or 10" can't be written.
-
-A `+` directly after a face means "and up": that face and every higher one, as far as the die's top
-face, even if it explodes. So `8d10cs8+` is `8d10cs8..10`, and `8d12cs8+` is `8d12cs8..12`, with the
-same odds and states. It works anywhere in any list of faces, as in `2d6ro5+,1` or
-`8d10cs8+e2cf1 vs 3`. A range can't have one, so `3..8+` and `3+..8` are mistakes, and so is `8 +`.
-
-**A `+` with a number or a die after it always adds,** even if there's a space between them. So
-`8d10cs8+2` and `8d10cs8+ 2` count only the 8s, and add 2. To count 8 and up and then add or
-subtract, write `8d10cs8+ + 2` or `8d10cs8+ - 2`, with or without the spaces.
-
-A pool with `cs`, `cd` or `cf` is worth its score in place of its sum. Other faces score 0, so `cs8`
-counts only the 8s, and a face can't be in two of the three lists. A score may be zero or negative,
-and is added and subtracted like any other term.
-
-Two likely slips are refused, since they'd give the odds of another roll:
-- **A dash with a listed face directly before it and a digit directly after it,** as in `2d6ro1-2`
-  or `8d10cs8-10`. Write `2d6ro1..2` for the range, or `2d6ro1 -2` to subtract. Every other dash
-  subtracts, as in `2d6ro1-d4` and `4d6ro1kh3-2`.
-- **A space between a pool's number of dice and its `d`,** as in `d20 + 5 d6`, even if they're
-  separate arguments. Write `5d6` to roll five dice, or put `+` or `-` between the two.
-
-A slip that makes another valid expression, such as `4d8` for `4d6`, can't be caught.
+`8d10e9` explodes on 10, up to nine times, and "explode on 9 or 10" can't be written.
 
 ### The order of the rules
 However you write them, they apply in this order:
@@ -87,7 +75,12 @@ However you write them, they apply in this order:
 
 Then the pools, which are independent, and the numbers are added and subtracted.
 
-### Comparing
+### Counting successes
+A pool with `cs`, `cd` or `cf` is worth its score in place of its sum. Other faces score 0, so `cs8`
+counts only the 8s, and a face can't be in two of the three lists. A score may be zero or negative,
+and is added and subtracted like any other term.
+
+### Comparing two rolls
 Put `vs` between two whole expressions to see how the first compares with the second. They're rolled
 independently, and either may be just a number or begin with a sign. There can be only one `vs`.
 
@@ -101,11 +94,56 @@ independently, and either may be just a number or begin with a sign. There can b
 
 All five rows are always there, with `0` for impossible and `1` for certain.
 
-## The state limit
+### A face "and up"
+A `+` directly after a face means "and up": that face and every higher one, as far as the die's top
+face, even if it explodes. So `8d10cs8+` is `8d10cs8..10`, and `8d12cs8+` is `8d12cs8..12`, with the
+same odds and states. It works anywhere in any list of faces, as in `2d6ro5+,1` or
+`8d10cs8+e2cf1 vs 3`. A range can't have one, so `3..8+` and `3+..8` are mistakes, and so is `8 +`.
+
+**A `+` with a number or a die after it always adds,** even if there's a space between them. So
+`8d10cs8+2` and `8d10cs8+ 2` count only the 8s, and add 2. To count 8 and up and then add or
+subtract, write `8d10cs8+ + 2` or `8d10cs8+ - 2`, with or without the spaces.
+
+### Mistakes and slips
+If an expression has mistakes, the command marks the first one, and prints no odds.
+
+Two likely slips are refused, since they'd give the odds of another roll:
+- **A dash with a listed face directly before it and a digit directly after it,** as in `2d6ro1-2`
+  or `8d10cs8-10`. Write `2d6ro1..2` for the range, or `2d6ro1 -2` to subtract. Every other dash
+  subtracts, as in `2d6ro1-d4` and `4d6ro1kh3-2`.
+- **A space between a pool's number of dice and its `d`,** as in `d20 + 5 d6`, even if they're
+  separate arguments. Write `5d6` to roll five dice, or put `+` or `-` between the two.
+
+A slip that makes another valid expression, such as `4d8` for `4d6`, can't be caught.
+
+## Large expressions and the state limit
+The command works through *states*, which are the partial outcomes on the way to an answer. It
+first works out how many an expression needs, and refuses at once if that's over the limit. The
+limit is 5,000,000 unless you pass `--max-states`. A refusal tells you what to pass, unless no limit
+would be enough:
+
+    $ dice 4d6ro1kh3 --max-states 100
+    dice: this expression needs 118 states, and the limit is 100
+      A state is a partial outcome that's tracked while the odds are worked out.
+      Use fewer dice, sides or explosions, or pass --max-states 118.
+
+The default limit is enough for `400d6`, `30d100`, `100d6kh50`, `100d10e2cs8..10cf1`,
+`20d10e2kh10cs8..10` or `200d6cs5,6 vs 200d6cs5,6`, each of which takes well under a second.
+
+**A high limit can mean a long, silent wait.** Nothing is printed until the counting ends, which may
+take minutes or much longer. `100d1000` needs 4,945,250,901 states, and takes several minutes. A
+refusal that suggests a limit above 500,000,000 ends with a line that warns of this.
+
+**An answer can be huge, even within the default limit.** One with over a million long fractions
+takes much more than a second. `47d1666666kl1` prints about 1 GB, and needs nearly as much memory.
+
+### How states are counted
+You don't need these details to use the command.
+
 The odds are counted without listing every roll. A plain pool is added up a die at a time. A pool
 that keeps some dice is counted a value at a time, by how many dice show that value.
 
-A *state* is one partial outcome on the way: a value of a die, or a running total together with one
+A state is one partial outcome on the way: a value of a die, or a running total together with one
 way to continue it. Long numbers are slower to work with, so if the number of possible rolls may
 have more than 1,000 bits, each partial outcome counts as (bits / 1,000)² states, rounded up.
 Each roll adds a whole number of bits: 3 for a d6, 1 for `d6rr1..4` and none for a d1. Under a keep
@@ -120,26 +158,17 @@ as for a sum.
 With `vs`, one limit covers both sides. They need the states of a single expression that subtracts
 each term of the second from the first, so `2d6 vs d8+1` needs as many as `2d6-d8-1`.
 
-The states are worked out by formula first, so an expression that needs too many is refused at once.
-The limit is 5,000,000 unless you pass `--max-states`. That's enough for `400d6`, `30d100`,
-`100d6kh50`, `100d10e2cs8..10cf1`, `20d10e2kh10cs8..10` or `200d6cs5,6 vs 200d6cs5,6`, each of which
-takes well under a second. An answer with over a million long fractions takes much more:
-`47d1666666kl1` prints about 1 GB, and needs nearly as much memory.
+## Exit codes
+| Code | Meaning |
+|-|-|
+| 0 | The answer or the help was printed. |
+| 1 | The expression was refused as too large. |
+| 2 | There's a mistake in the expression or the options. |
+| 3 | The answer or the help couldn't be written. |
+| 102 | Memory ran out, which may happen if you raise the limit beyond what your memory holds. |
+| 141 | The output went to a pipe that was closed, as `head` does. No message is printed. |
 
-    $ dice 4d6ro1kh3 --max-states 100
-    dice: this expression needs 118 states, and the limit is 100
-      A state is a partial outcome that's tracked while the odds are worked out.
-      Use fewer dice, sides or explosions, or pass --max-states 118.
-
-**A high limit can mean a long, silent wait.** Nothing is printed until the counting ends, which may
-take minutes or much longer. `100d1000` needs 4,945,250,901 states, and takes several minutes. A
-refusal that suggests a limit above 500,000,000 ends with a line that warns of this.
-
-The exit code is 0 for an answer, 1 for an expression that's too large, 2 for a mistake in the
-expression or the options, and 3 if the answer or the help couldn't be written. A closed pipe, as
-with `| head`, ends it quietly with 141. A refusal or a mistake keeps its own code, even if its
-message can't be written. If you raise the limit beyond what your memory holds, the program may run
-out of it, and exit with 102.
+A refusal or a mistake keeps its own code, even if its message can't be written.
 
 ## What's proved, and what isn't
 The proofs cover the calculation: from the expression once it has been read, to the odds before
